@@ -1,0 +1,17 @@
+# Notes
+
+## Open questions
+- **Is a bare `NO3` clear enough?** It's taken as the whole ion, since that is the ion's formula. A
+  bare `nitrate` is unclear. Someone who writes `NO3` for a kit that counts nitrogen gets numbers
+  that are 4.4 times too low, and no program could tell.
+- **Should temperatures convert between °F and °C?** The spec speaks only of factors, and that needs
+  an offset too. So they don't: keep temperature in one scale, and the other is reported.
+
+## Rules that must always hold
+1. Nitrate and nitrate-as-nitrogen are never confused: a reading is converted only by the factor for
+   its own label and unit.
+2. A nitrate reading whose basis is unclear is reported with its line number, and never converted.
+3. A reading below the detection limit stays an upper bound, and never becomes zero.
+4. A range keeps both of its ends, and never becomes one number.
+5. All converted readings of one test come out in the same unit, and nitrate on the same basis.
+6. No reading is dropped without a word, or filed under another entry's date or tank.
