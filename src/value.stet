@@ -2,7 +2,7 @@
 // rounding that could take a bound to zero or close a range.
 import scan
 
-type NinePlaces = Decimal(9)
+pub type NinePlaces = Decimal(9)
 pub type Amount = NinePlaces where it >= 0
 pub type Factor = NinePlaces where it > 0
 

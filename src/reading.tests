@@ -1,0 +1,32 @@
+test "a label, a value and a unit" {
+  expect parse(each("NO3 20 ppm", "  no3:\t20ppm", "NO3\u{a0}20 PPM  # after a water change"))
+    == Reading { quantity: Quantity("NO3", "ppm"), value: :exact(20) }
+  expect parse("free chlorine < 0.02 mg/L")
+    == Reading { quantity: Quantity("free chlorine", "mg/L"), value: :below(0.02) }
+}
+
+test "the unit may be left out" {
+  expect parse("pH 7.2 to 7.4")
+    == Reading { quantity: Quantity("pH", ""), value: :between(7.2, 7.4) }
+}
+
+test "the basis may follow the label or the unit" {
+  line = each("nitrate as N 5 mg/L", "nitrate 5 mg/L as N", "NO3 5 mg/L AS n", "NO3-N 5 mg/L")
+  expect parse(line).quantity == Quantity("NO3-N", "mg/L")
+  expect parse("KH 80 ppm as CaCO3").quantity == Quantity("KH as CaCO3", "ppm")
+}
+
+test "a basis that's missing, unknown or contradicted is unclear" {
+  line = each("nitrate 5 ppm", "NO3 5 ppm as ?", "NO3-N 5 ppm as NO3", "nitrate as NO3 5 ppm as N")
+  expect parse(line).quantity.label == :unclear_nitrate
+}
+
+test "words after the unit are never ignored" {
+  line = each("NO3 5 ppm N", "NO3 5 ppm (as N)", "NO3 5 ppm - 10 ppm", "NO3 5 ppm or less")
+  expect parse(line) fails ReadingError.extra_words
+}
+
+test "a reading needs a label and a number" {
+  expect parse("<5 ppm") fails ReadingError.no_label
+  expect parse(each("NO3", "NO3 ND", "NO3 -5 ppm", "NO3 ≤5 ppm")) fails ReadingError.no_value
+}
