@@ -100,3 +100,44 @@ pub fn Table.convert(self, reading: Reading) -> Converted {
     value: value.scale(reading.value, row.factor),
   }
 }
+
+spec fn Table.has_factor(self, quantity: Quantity) -> Bool {
+  any row in @rows { row.source == quantity }
+}
+
+// Whatever the table, two readings of one test come out under one label and in one unit.
+pub proof fn units_are_consistent(factors: Table, a: Reading, b: Reading) {
+  require factors.has_factor(a.quantity), factors.has_factor(b.quantity)
+  require a.quantity.label == b.quantity.label
+    or (a.quantity.label is :nitrate(_) and b.quantity.label is :nitrate(_))
+
+  claim factors.convert(a).caption == factors.convert(b).caption
+}
+
+// Whatever the table, 10 ppm of nitrogen comes out as far more nitrate than 10 ppm of the ion does.
+pub proof fn nitrogen_never_passes_for_ion(factors: Table, ion: Reading, nitrogen: Reading) {
+  require factors.has_factor(ion.quantity), factors.has_factor(nitrogen.quantity)
+  require ion.quantity.label == :nitrate(:ion), nitrogen.quantity.label == :nitrate(:nitrogen)
+  require ion.value == nitrogen.value
+  require is_by_weight(ion.quantity), is_by_weight(nitrogen.quantity)
+  require is_by_weight(factors.convert(ion).quantity)
+
+  claim top(factors.convert(nitrogen).value) >= 3 * top(factors.convert(ion).value)
+
+  ion_row = factors.rows.first_where(row => row.source == ion.quantity) else return
+  nitrogen_row = factors.rows.first_where(row => row.source == nitrogen.quantity) else return
+  prove ion_row.target == nitrogen_row.target
+  prove nitrogen_row.factor.units >= 3 * ion_row.factor.units
+  prove is_scaled(factors.convert(ion).value, ion.value, ion_row.factor)
+  prove is_scaled(factors.convert(nitrogen).value, ion.value, nitrogen_row.factor)
+}
+
+spec fn is_by_weight(quantity: Quantity) -> Bool {
+  quantity.unit == "ppm" or quantity.unit == "mg/l"
+}
+
+spec fn top(value: Value<Product>) -> Int {
+  match value {
+    :exact(number) | :below(number) | :above(number) | :between(_, number) => number.units
+  }
+}
