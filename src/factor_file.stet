@@ -1,0 +1,90 @@
+// Reads the table of conversion factors from CSV.
+import csv
+import unicode
+import ./factors { Caption, Conversion, RowError, Table }
+import ./quantity { Quantity }
+import ./value { Factor, NinePlaces }
+
+pub data TableError { line: Int, message: Text }
+
+const columns: List<Text> = ["label", "unit", "multiply_by", "to_label", "to_unit"]
+
+type CellError = wrong_cell_count | no_label | unit_has_spaces | bad_factor
+
+// One bad row refuses the whole table, since nothing should be converted by a table in doubt.
+pub fn parse(text: Str) -> Table {
+  read_rows(text) catch csv.ParseError(e) {
+    fail TableError { line: e.line, message: "{e.kind.message()}" }
+  }
+}
+
+fn read_rows(text: Str) -> Table {
+  var reader = csv.reader(text, ',')
+  header: List<Text> = if reader.next() { trimmed(reader.row) } else { [] }
+  if header.first_items(columns.size) != columns {
+    fail TableError {
+      line: reader.line,
+      message: "the header has to begin with {columns.join(",")}",
+    }
+  }
+
+  var result = Table()
+  while reader.next() {
+    cells = trimmed(reader.row)
+    if cells.all(cell => cell.is_empty()) { continue }  // A spreadsheet saves a blank row this way.
+    result.add(parse_row(cells, header.size)) catch e {
+      message = match e {
+        CellError(error) => cell_message(error)
+        RowError(error) => row_message(error)
+      }
+
+      fail TableError { line: reader.line, message }
+    }
+  }
+
+  result
+}
+
+fn trimmed(cells: [Text]) -> List<Text> { cells.map(cell => Text(unicode.trim(cell))) }
+
+fn parse_row(cells: [Text], column_count: Int) -> Conversion {
+  // A decimal comma would shift the cells that follow it.
+  if cells.size != column_count { fail CellError.wrong_cell_count }
+  [label, unit, multiply_by, to_label, to_unit, ..] = cells else panic("a row fills the header")
+  if label.is_empty() or to_label.is_empty() { fail CellError.no_label }
+
+  // Otherwise "mg/L as N" could state a basis where the table's checks don't look for one.
+  if unicode.words(unit).size > 1 or unicode.words(to_unit).size > 1 {
+    fail CellError.unit_has_spaces
+  }
+
+  number = NinePlaces.read(multiply_by) else fail CellError.bad_factor
+  Conversion {
+    source: Quantity(label, unit),
+    factor: Factor.of(number) else fail CellError.bad_factor,
+    target: Quantity(to_label, to_unit),
+    caption: Caption { label: to_label, unit: to_unit },
+  }
+}
+
+table cell_message(error: CellError) -> Text {
+  :wrong_cell_count => "a row needs as many cells as the header"
+  :no_label         => "a row needs a label and a to_label"
+  :unit_has_spaces  => "a unit is one word, and a basis such as \"as N\" goes in the label"
+  :bad_factor       => "multiply_by has to be above 0 and up to 9 billion, with at most 9 decimals"
+}
+
+fn row_message(error: RowError) -> Text {
+  match error {
+    :unclear_label => "a nitrate label has to give its basis: write NO3 or NO3-N"
+    :changes_test => "nitrate can only be converted to and from nitrate"
+    :changes_itself => "the factor from a label and unit to themselves has to be 1"
+    :repeated => "an earlier row has the same label and unit"
+    :second_target => "an earlier row gives this test another to_label or to_unit"
+    :wrong_nitrate_factor(range) => {
+      low = range.low.text().without_trailing_zeros()
+      high = range.high.text().without_trailing_zeros()
+      "this factor would confuse NO3 with NO3-N: expected one from {low} to {high}"
+    }
+  }
+}

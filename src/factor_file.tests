@@ -1,0 +1,41 @@
+const sample: Str = embed "../factors.csv"
+const header = "label,unit,multiply_by,to_label,to_unit\n"
+
+fn refusal(text: Str) -> Text {
+  _ = parse(text) catch e { return "{e.line}: {e.message}" }
+  "accepted"
+}
+
+test "the sample table is sound" { expect parse(sample).rows.size == 19 }
+
+test "a table may come from a spreadsheet" {
+  text =
+    "\u{feff}label, unit, multiply_by, to_label, to_unit\r\n,,,,\r\nNO3-N, ppm, 4.43, NO3, mg/L\r\n"
+  expect parse(text).rows == [
+    Conversion {
+      source: Quantity("NO3-N", "ppm"),
+      factor: 4.43,
+      target: Quantity("NO3", "mg/L"),
+      caption: Caption { label: "NO3", unit: "mg/L" },
+    },
+  ]
+}
+
+test "the header is required" {
+  expect refusal(each("", "pH,,1,pH,\n", "to_label,to_unit,multiply_by,label,unit\n"))
+    == "1: the header has to begin with label,unit,multiply_by,to_label,to_unit"
+}
+
+test "a factor has to be a number above zero" {
+  factor = each("0", "-1", "", "one", "0.0000000001", "\"4,4\"")
+  expect refusal("{header}KH,ppm,{factor},KH,dKH").starts_with("2: multiply_by has to be above 0")
+}
+
+test "a bad row is refused with its line" {
+  expect refusal("{header}pH,,1,pH,\n\nNO3-N,ppm,1,NO3,ppm")
+    == "4: this factor would confuse NO3 with NO3-N: expected one from 4 to 5"
+  expect refusal("{header}NO3,mg/L as N,1,NO3,mg/L").starts_with("2: a unit is one word")
+  expect refusal("{header}pH,,1,,") == "2: a row needs a label and a to_label"
+  expect refusal("{header}NO3-N,ppm,4,427,NO3,ppm") == "2: a row needs as many cells as the header"
+  expect refusal("{header}pH,,1,pH,\n\"KH").starts_with("3: ")
+}
