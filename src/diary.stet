@@ -1,0 +1,84 @@
+// Reads a diary: files each reading under its heading, and converts it or says why it can't.
+import time
+import unicode
+import ./factors { Converted, Table, Unconverted }
+import ./reading { ReadingError }
+import ./value { ValueError }
+
+pub data Heading { date: time.Date, tank: Text }
+
+pub type Problem =
+  | unclear_basis
+  | no_factor
+  | bad_reading(ReadingError)
+  | bad_value(ValueError)
+  | bad_heading
+  | no_heading
+  | no_readings
+
+pub type Outcome = converted(Converted) | reported(Problem)
+
+// What became of one line of the diary.
+pub data Record { line: Int, heading: Heading?, original: Text, outcome: Outcome }
+
+type LineKind = ignored | heading | reading
+
+// Whatever might be meant as a heading counts as one, even if it can't be read. Otherwise the
+// readings under it would be filed under the tank above.
+fn kind_of(line: Str) -> LineKind {
+  text = unicode.trim(line)
+  if text.is_empty() or text.starts_with("#") { return :ignored }
+  if line.starts_with(text) or text[0].is_digit() { :heading } else { :reading }
+}
+
+// A heading has no comment, since tanks have names like "Tank #2".
+fn parse_heading(line: Str) -> Heading? {
+  words = unicode.words(line)
+  if words.size < 2 { return none }
+  Heading { date: try time.Date.parse(words[0]), tank: words[1..].join(" ") }
+}
+
+fn convert_line(line: Str, heading: Heading?, conversions: Table) -> Outcome {
+  converted = conversions.convert(reading.parse(line)) catch e {
+    return :reported(match e {
+      ReadingError(error) => :bad_reading(error)
+      ValueError(error) => :bad_value(error)
+      Unconverted(:unclear_basis) => :unclear_basis
+      Unconverted(:no_factor) => :no_factor
+    })
+  }
+
+  if heading is none { :reported(:no_heading) } else { :converted(converted) }
+}
+
+fn starts_with_reading(lines: [Str]) -> Bool {
+  lines.first_where(line => kind_of(line) != :ignored) is some(next) and kind_of(next) == :reading
+}
+
+// Returns a record for each reading, and for each heading that has a problem, in the diary's order.
+pub fn convert(text: Str, conversions: Table) -> List<Record> {
+  // With only CR between its lines, a whole diary would pass for one comment.
+  with_line_feeds = text.replace("\r\n", "\n").replace("\r", "\n")
+  convert_lines(with_line_feeds.lines(), conversions)
+}
+
+fn convert_lines(lines: [Str], conversions: Table) -> List<Record> {
+  var records = List<Record>(), heading: Heading? = none
+  for index, line in lines {
+    outcome: Outcome = match kind_of(line) {
+      :ignored => continue
+      :reading => convert_line(line, heading, conversions)
+      :heading => {
+        heading = parse_heading(line)
+        if heading is not none and starts_with_reading(lines[index + 1..]) { continue }
+
+        // If a heading stands alone, its readings may be hiding in the tank's name.
+        :reported(if heading is none { :bad_heading } else { :no_readings })
+      }
+    }
+
+    records.push(Record { line: index + 1, heading, original: unicode.trim(line), outcome })
+  }
+
+  records
+}

@@ -1,0 +1,54 @@
+import ./factor_file
+
+const sample_factors: Str = embed "../factors.csv"
+
+// Gives each record's line, tank and outcome.
+fn summary(text: Str) -> List<Text> {
+  convert(text, factor_file.parse(sample_factors)).map(record => {
+    tank = record.heading?.tank else "?"
+    match record.outcome {
+      :converted(converted) => "{record.line} {tank}: {converted.caption.label}"
+      :reported(problem) => "{record.line} {tank}: {problem}"
+    }
+  })
+}
+
+test "each reading is filed under the heading above it" {
+  lines = [
+    "# Diary", "2027-01-03 Tank #1", "  pH 7", "", "2027-01-02 Tank #2", " # later", "\tKH 4 dKH",
+  ]
+  text = each("", "\u{feff}") + lines.join(each("\n", "\r\n", "\r"))
+  expect summary(text) == ["3 Tank #1: pH", "7 Tank #2: KH"]
+}
+
+test "a problem doesn't stop the lines after it" {
+  expect summary("2027-01-03 Reef\n nitrate 5 ppm\n Ca 400 ppm\n NO3 ND\n NO3 <0 ppm\n NO3-N 1 ppm")
+    == [
+      "2 Reef: unclear_basis",
+      "3 Reef: no_factor",
+      "4 Reef: bad_reading(no_value)",
+      "5 Reef: bad_value(below_zero)",
+      "6 Reef: NO3",
+    ]
+}
+
+test "readings under a bad heading aren't filed under the one before" {
+  bad = each("2027-02-30 Pond", "2027-01-04", "Jan 4 Pond", "  4/1/2027 Pond", "KH 4 dKH")
+  expect summary("2027-01-03 Reef\n pH 8\n{bad}\n pH 7\n2027-01-05 Nano\n pH 6")
+    == ["2 Reef: pH", "3 ?: bad_heading", "4 ?: no_heading", "6 Nano: pH"]
+}
+
+test "an indented heading still begins an entry" {
+  expect summary("2027-01-03 Reef\n pH 8\n 2027-01-04 Pond\n pH 7") == ["2 Reef: pH", "4 Pond: pH"]
+}
+
+test "an unclear basis is reported even without a heading" {
+  expect summary(" nitrate 5 ppm") == ["1 ?: unclear_basis"]
+}
+
+test "a heading with no readings is reported" {
+  expect summary("2027-01-03 Reef pH 8\n2027-01-04 Pond\n# none")
+    == ["1 Reef pH 8: no_readings", "2 Pond: no_readings"]
+}
+
+test "an empty diary has no records" { expect summary(each("", "\n \n# nothing yet")).is_empty() }
