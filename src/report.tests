@@ -1,0 +1,35 @@
+import ./factor_file
+
+const sample_factors: Str = embed "../factors.csv"
+
+fn rows(text: Str) -> List<Text> {
+  to_csv(diary.convert(text, factor_file.parse(sample_factors))).lines().map(line => Text(line))
+}
+
+fn row_for(reading: Str) -> Text { rows("2027-01-03 Reef\n  {reading}")[1] }
+
+test "an empty diary has just the header" {
+  expect rows("") == ["line,date,tank,test,kind,value,low,high,unit,problem,original"]
+}
+
+test "each kind of value fills its own columns" {
+  expect row_for("NO3-N 2 ppm") == "2,2027-01-03,Reef,NO3,exact,8.854,,,mg/L,,NO3-N 2 ppm"
+  expect row_for("NO3-N <2 ppm") == "2,2027-01-03,Reef,NO3,below,,,8.854,mg/L,,NO3-N <2 ppm"
+  expect row_for("NO3-N >2 ppm") == "2,2027-01-03,Reef,NO3,above,,8.854,,mg/L,,NO3-N >2 ppm"
+  expect row_for("NO3-N 0-2 ppm") == "2,2027-01-03,Reef,NO3,range,,0,8.854,mg/L,,NO3-N 0-2 ppm"
+}
+
+test "the smallest bound isn't printed as zero" {
+  expect row_for("PO4 <0.000000001 ppb").contains(",below,,,0.000000000001,mg/L,")
+}
+
+test "an unconverted reading appears only as it was written" {
+  expect row_for("nitrate <5 ppm") == "2,2027-01-03,Reef,,,,,,,unclear_basis,nitrate <5 ppm"
+  expect rows(" pH 7")[1] == "1,,,,,,,,,no_heading,pH 7"
+}
+
+test "a tank's name can't break a row, or run as a formula" {
+  expect rows("2027-01-03 Ann's \"big\" one, left\n pH 7")[1]
+    == `2,2027-01-03,"Ann's ""big"" one, left",pH,exact,7,,,,,pH 7`
+  expect csv.rows(rows("2027-01-03 =1+1\n pH 7")[1], ',')[0][2] == "'=1+1"
+}
