@@ -1,6 +1,6 @@
 import ./factor_file
 
-const sample_factors: Str = embed "../factors.csv"
+const sample_factors: Str = embed "../example/factors.csv"
 
 // Gives each record's line, tank and outcome.
 fn summary(text: Str) -> List<Text> {

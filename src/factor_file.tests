@@ -1,4 +1,4 @@
-const sample: Str = embed "../factors.csv"
+const sample: Str = embed "../example/factors.csv"
 const header = "label,unit,multiply_by,to_label,to_unit\n"
 
 fn refusal(text: Str) -> Text {

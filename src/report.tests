@@ -1,6 +1,6 @@
 import ./factor_file
 
-const sample_factors: Str = embed "../factors.csv"
+const sample_factors: Str = embed "../example/factors.csv"
 
 fn rows(text: Str) -> List<Text> {
   to_csv(diary.convert(text, factor_file.parse(sample_factors))).lines().map(line => Text(line))
