@@ -39,6 +39,8 @@ fn parse_heading(line: Str) -> Heading? {
 }
 
 fn convert_line(line: Str, heading: Heading?, conversions: Table) -> Outcome {
+  claim if heading is none { result is :reported(_) }
+
   converted = conversions.convert(reading.parse(line)) catch e {
     return :reported(match e {
       ReadingError(error) => :bad_reading(error)
@@ -62,9 +64,38 @@ pub fn convert(text: Str, conversions: Table) -> List<Record> {
   convert_lines(with_line_feeds.lines(), conversions)
 }
 
+// The heading in force after the first `count` lines. It's none if the last one couldn't be read.
+spec fn last_heading(lines: [Str], count: Int) -> Heading? {
+  if count <= 0 or count > lines.size { return none }
+  line = lines[count - 1]
+  if kind_of(line) == :heading { parse_heading(line) } else { last_heading(lines, count - 1) }
+}
+
 fn convert_lines(lines: [Str], conversions: Table) -> List<Record> {
+  // No reading is lost or listed twice, and each is filed under the nearest heading above it.
+  claim every i in 0..lines.size {
+    if kind_of(lines[i]) == :reading {
+      any record in result { record.line == i + 1 }
+    }
+  }
+
+  claim every i in 0..result.size, j in 0..i { result[j].line < result[i].line }
+  claim every record in result { record.heading == last_heading(lines, record.line) }
+
   var records = List<Record>(), heading: Heading? = none
   for index, line in lines {
+    invariant heading == last_heading(lines, index)
+    invariant every record in records {
+      record.line <= index and record.heading == last_heading(lines, record.line)
+    }
+
+    invariant every i in 0..records.size, j in 0..i { records[j].line < records[i].line }
+    invariant every i in 0..index {
+      if kind_of(lines[i]) == :reading {
+        any record in records { record.line == i + 1 }
+      }
+    }
+
     outcome: Outcome = match kind_of(line) {
       :ignored => continue
       :reading => convert_line(line, heading, conversions)
