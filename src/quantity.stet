@@ -21,13 +21,23 @@ fn normalize(text: Str) -> Text {
   unicode.words(unicode.fold_simple(unicode.nfkc(text))).join(" ")
 }
 
-table stated_basis(label: Str) -> Basis? {
+table basis_of_name(name: Str) -> Basis? {
   "no3" or "nitrate ion"                       => :ion
-  "nitrate as no3" or "no3 as no3"             => :ion
   "no3-n" or "nitrate-n" or "nitrate-nitrogen" => :nitrogen
-  "nitrate as n" or "no3 as n"                 => :nitrogen
-  "nitrate as nitrogen" or "no3 as nitrogen"   => :nitrogen
   else                                         => none
+}
+
+// "NO3" may name the test, with its basis after "as". "NO3-N" can't be overruled in that way.
+table basis_after_as(name: Str, basis: Str) -> Basis? {
+  "nitrate" or "no3" or "nitrate ion" | "no3"                                 => :ion
+  "nitrate" or "no3"                  | "n" or "nitrogen" or "no3-n"          => :nitrogen
+  "no3-n" or "nitrate-n" or "nitrate-nitrogen" | "n" or "nitrogen" or "no3-n" => :nitrogen
+  _                                   | _                                     => none
+}
+
+fn stated_basis(label: Str) -> Basis? {
+  (name, after_as) = label.cut_text(" as ")
+  if after_as is some(basis) { basis_after_as(name, basis) } else { basis_of_name(name) }
 }
 
 // Only a whole label states a basis. Guessing from a part would take "NO3 (N)" for the ion.

@@ -10,6 +10,12 @@ test "the labels for nitrogen" {
   expect label_of("{each("nitrate", "NO3")} as {each("N", "nitrogen")}") == :nitrate(:nitrogen)
 }
 
+test "a basis may be stated twice, if both agree" {
+  expect label_of(each("NO3-N as N", "nitrate-nitrogen as NO3-N")) == :nitrate(:nitrogen)
+  expect label_of("nitrate ion as NO3") == :nitrate(:ion)
+  expect label_of(each("nitrate ion as N", "nitrate-N as NO3")) == :unclear_nitrate
+}
+
 test "any other mention of nitrate is unclear" {
   label = each("nitrate", "Nitrates", "NO3 (N)", "NO3?", "NO3 N", "NO3-N as NO3", "NO2+NO3")
   expect label_of(label) == :unclear_nitrate
