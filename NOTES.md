@@ -15,3 +15,10 @@
 4. A range keeps both of its ends, and never becomes one number.
 5. All converted readings of one test come out in the same unit, and nitrate on the same basis.
 6. No reading is dropped without a word, or filed under another entry's date or tank.
+
+## Other rules
+FORMAT.md gives the rules for the diary, the table and the output. Beyond those:
+- Lines may end in LF, CR LF or CR, and a byte-order mark is ignored. The output has LF, and no mark.
+- Runs of spaces in a tank's name become one space. Its case is kept.
+- A line with several problems is reported once, and its own problem comes before a missing heading.
+- Both files are held in memory, and have no size limit.

@@ -1,0 +1,82 @@
+# The diary format
+
+A diary is UTF-8 text. Each entry is a heading with indented readings under it.
+
+    # A comment.
+    2027-01-03 Living room
+      NO3 10-20 ppm  # between two colors
+      ammonia <0.25 ppm
+      pH 7.2
+
+Blank lines, and lines that begin with `#`, are ignored.
+
+## Headings
+A heading is a date, written `YYYY-MM-DD`, and then the tank's name. The name is the rest of the
+line, so `Tank #2` is a name. Dates may come in any order.
+
+Any line that isn't indented, or that begins with a digit, is taken for a heading. If it can't be
+read, it's reported, and so are the readings under it: they're never filed under the tank above. A
+heading with no readings is reported too.
+
+## Readings
+    LABEL VALUE [UNIT [as BASIS]] [# comment]
+
+The label is one or more words, and may end in a colon. The unit is one word. Case doesn't matter in
+either, and `NO₃` is `NO3`. `nitrate 5 ppm as N` is the same as `nitrate as N 5 ppm`.
+
+| Value | Means |
+|-|-|
+| `5` | the kit read 5 |
+| `<5` | below the kit's detection limit of 5, which has to be above 0 |
+| `5-10`, `5–10`, `5 to 10` | between two colors, the lower one first |
+| `>160` | past the last color on the card |
+
+A number has a decimal point or none, and no sign or comma. It can be up to 9 billion, with up to 9
+decimals. `ND` gives no limit to keep, so it's reported: write `<` and the kit's limit.
+
+## The two kinds of nitrate
+| Basis | Labels |
+|-|-|
+| The whole ion | `NO3`, `nitrate ion`, `nitrate as NO3` |
+| Only its nitrogen | `NO3-N`, `nitrate-N`, `nitrate-nitrogen`, `nitrate as N`, `NO3 as N` |
+| Unclear | `nitrate`, and any other label with `nitrat` or `NO3` in it, such as `NO3-N as NO3` |
+
+`as nitrogen` and `as NO3-N` mean `as N`, and `as` may repeat the basis that a label already has. An
+unclear reading is reported and left unconverted, whatever the table says.
+
+# The table of factors
+The table is a CSV file with these five columns first. Any more, such as a note, are ignored.
+
+    label,unit,multiply_by,to_label,to_unit
+    NO3,ppm,1,NO3,mg/L
+    NO3-N,ppm,4.427,NO3,mg/L
+    pH,,1,pH,
+
+A reading is converted by the one row that has its label and unit. Nothing is built in, so even a
+reading that needs no change needs a row, with a factor of 1. One row covers all the labels of a
+nitrate basis. Any other test is yours to name, with a row for each spelling, such as `KH as CaCO3`.
+
+The whole table is refused if:
+- two rows have the same label and unit, or give one test different `to_label`s or `to_unit`s. The
+  two kinds of nitrate are one test, and you choose which basis it comes out on.
+- a nitrate label is unclear, or a row converts between nitrate and something else.
+- a factor isn't above 0, or isn't 1 where the label and unit stay the same.
+- a nitrate factor between mg/L or ppm would confuse the two kinds. It has to be 4 to 5 from nitrogen
+  to the ion, 0.2 to 0.25 the other way, and 0.9 to 1.1 on one basis. In other units it's trusted.
+
+# The output
+There's a row for each reading, and for each heading with a problem, in the diary's order.
+
+| Column | Holds |
+|-|-|
+| `line`, `original` | the line's number in the diary, and its text |
+| `date`, `tank` | its heading |
+| `test`, `unit` | the table's `to_label` and `to_unit` |
+| `kind` | `exact`, `below`, `range` or `above` |
+| `value` | the number, only for `exact` |
+| `low`, `high` | both ends of a `range`, only `high` for `below`, and only `low` for `above` |
+| `problem` | `unclear_basis`, `no_factor`, `bad_reading`, `bad_heading`, `no_heading` or `no_readings` |
+
+A row with a problem has no test, kind, numbers or unit. Numbers are exact products and are never
+rounded, so they may show more digits than the kit can tell. A cell that a spreadsheet would run as a
+formula gets a `'` in front.
