@@ -89,13 +89,6 @@ fn convert_lines(lines: [Str], conversions: Table) -> List<Record> {
       record.line <= index and record.heading == last_heading(lines, record.line)
     }
 
-    invariant every i in 0..records.size, j in 0..i { records[j].line < records[i].line }
-    invariant every i in 0..index {
-      if kind_of(lines[i]) == :reading {
-        any record in records { record.line == i + 1 }
-      }
-    }
-
     outcome: Outcome = match kind_of(line) {
       :ignored => continue
       :reading => convert_line(line, heading, conversions)

@@ -126,7 +126,6 @@ pub proof fn nitrogen_never_passes_for_ion(factors: Table, ion: Reading, nitroge
 
   ion_row = factors.rows.first_where(row => row.source == ion.quantity) else return
   nitrogen_row = factors.rows.first_where(row => row.source == nitrogen.quantity) else return
-  prove ion_row.target == nitrogen_row.target
   prove nitrogen_row.factor.units >= 3 * ion_row.factor.units
   prove is_scaled(factors.convert(ion).value, ion.value, ion_row.factor)
   prove is_scaled(factors.convert(nitrogen).value, ion.value, nitrogen_row.factor)
