@@ -31,8 +31,9 @@ These hold for every table and reading, once their text has been parsed.
 - Each line that's classed as a reading gets one record, under the nearest heading above it.
 
 ## What's only tested
-Parsing the diary and the table, which includes classing lines and labels; printing numbers and
-CSV; and the messages and exit codes. The whole command is compared with a model on generated
-diaries, and the built program is run on a diary of 300,000 lines.
+Parsing the diary and the table, which includes classing lines and labels; passing a reading from
+one step to the next; printing numbers and CSV; and the messages and exit codes. The whole command
+is compared with a model on generated diaries, and the built program is run on a diary of 300,000
+lines.
 
 Nothing can check that your labels are true to your kits, or that your other factors are right.
