@@ -31,8 +31,8 @@ either, and `NO₃` is `NO3`. `nitrate 5 ppm as N` is the same as `nitrate as N 
 | `5-10`, `5–10`, `5 to 10` | between two colors, the lower one first |
 | `>160` | past the last color on the card |
 
-A number has a decimal point or none, and no sign or comma. It can be up to 9 billion, with up to 9
-decimals. `ND` gives no limit to keep, so it's reported: write `<` and the kit's limit.
+A number has a decimal point or none, and no sign, comma or exponent. It can be up to 9 billion, with
+up to 9 decimals. `ND` gives no limit to keep, so it's reported: write `<` and the kit's limit.
 
 ## The two kinds of nitrate
 | Basis | Labels |
@@ -60,7 +60,8 @@ The whole table is refused if:
 - two rows have the same label and unit, or give one test different `to_label`s or `to_unit`s. The
   two kinds of nitrate are one test, and you choose which basis it comes out on.
 - a nitrate label is unclear, or a row converts between nitrate and something else.
-- a factor isn't above 0, or isn't 1 where the label and unit stay the same.
+- a factor isn't a number as the diary has them, isn't above 0, or isn't 1 where the label and unit
+  stay the same.
 - a nitrate factor between mg/L or ppm would confuse the two kinds. It has to be 4 to 5 from nitrogen
   to the ion, 0.2 to 0.25 the other way, and 0.9 to 1.1 on one basis. In other units it's trusted.
 

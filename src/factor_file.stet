@@ -3,7 +3,7 @@ import csv
 import unicode
 import ./factors { Caption, Conversion, RowError, Table }
 import ./quantity { Quantity }
-import ./value { Factor, NinePlaces }
+import ./value { Factor }
 
 pub data TableError { line: Int, message: Text }
 
@@ -58,7 +58,7 @@ fn parse_row(cells: [Text], column_count: Int) -> Conversion {
     fail CellError.unit_has_spaces
   }
 
-  number = NinePlaces.read(multiply_by) else fail CellError.bad_factor
+  number = value.parse_amount(multiply_by) else fail CellError.bad_factor
   Conversion {
     source: Quantity(label, unit),
     factor: Factor.of(number) else fail CellError.bad_factor,
@@ -71,7 +71,7 @@ table cell_message(error: CellError) -> Text {
   :wrong_cell_count => "a row needs as many cells as the header"
   :no_label         => "a row needs a label and a to_label"
   :unit_has_spaces  => "a unit is one word, and a basis such as \"as N\" goes in the label"
-  :bad_factor       => "multiply_by has to be above 0 and up to 9 billion, with at most 9 decimals"
+  :bad_factor       => "multiply_by has to be above 0 and up to 9 billion, in plain digits with at most 9 decimals"
 }
 
 fn row_message(error: RowError) -> Text {

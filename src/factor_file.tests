@@ -31,6 +31,12 @@ test "a factor has to be a number above zero" {
   expect refusal("{header}KH,ppm,{factor},KH,dKH").starts_with("2: multiply_by has to be above 0")
 }
 
+test "a factor is written as a number in the diary is" {
+  factor = each("1e3", "1E-3", "+1", "9000000001", "1.0000000000")
+  expect refusal("{header}KH,ppm,{factor},KH,dKH").starts_with("2: multiply_by has to be above 0")
+  expect refusal("{header}KH,ppm,{each("9000000000", "0.000000001", ".5")},KH,dKH") == "accepted"
+}
+
 test "a bad row is refused with its line" {
   expect refusal("{header}pH,,1,pH,\n\nNO3-N,ppm,1,NO3,ppm")
     == "4: this factor would confuse NO3 with NO3-N: expected one from 4 to 5"

@@ -72,12 +72,49 @@ pub fn Product.text(self) -> Text {
   "{digits[..point]}.{digits[point..]}".without_trailing_zeros()
 }
 
+spec fn is_digits(text: [u8]) -> Bool {
+  every byte in text { '0' <= byte <= '9' }
+}
+
+// The billionths that a text stands for, if it's a number as FORMAT.md defines one.
+pub spec fn billionths(text: [u8]) -> Int? {
+  whole = text.cut('.').0
+  decimals = text.cut('.').1 else ""
+  if not is_digits(whole) or not is_digits(decimals) { return none }
+  if whole.size + decimals.size == 0 or decimals.size > 9 { return none }
+
+  count = value_of_digits(whole, 10) * 1_000_000_000
+    + value_of_digits(decimals, 10) * 10.power(9 - decimals.size)
+  if count <= 9_000_000_000 * 1_000_000_000 { count } else { none }
+}
+
+const largest_amount: Amount = 9_000_000_000
+
+fn parse_digits_or_nothing(digits: Str) -> Int? {
+  if digits.is_empty() { 0 } else { digits.parse_digits(10) }
+}
+
+// Reads a number in the diary or the table. NinePlaces.read would also take a sign or an exponent.
+pub fn parse_amount(text: Str) -> Amount? {
+  claim (result is none) == (billionths(text) is none)
+  claim if result is some(amount) { billionths(text) == amount.units }
+
+  (before_point, after_point) = text.cut('.')
+  decimals = after_point else ""
+  if before_point.size + decimals.size == 0 or decimals.size > 9 { return none }
+
+  whole = try parse_digits_or_nothing(before_point)
+  fraction = try parse_digits_or_nothing(decimals)
+  units = i128(whole) * 1_000_000_000 + i128(fraction) * 10.pow(9 - decimals.size)
+  if units > largest_amount.units { return none }
+  Amount.of(NinePlaces.units(Int(units)))
+}
+
 // A comma is taken as part of the number, so that "0,5" is refused whole and not read as 0.
 const number_chars = ascii_set("0123456789.,")
 
 pub fn read_amount(edit scanner: scan.Scanner) -> Amount {
-  number = NinePlaces.read(scanner.eat_word(number_chars)) else fail ValueError.bad_number
-  Amount.of(number) else panic("the number has no sign")
+  parse_amount(scanner.eat_word(number_chars)) else fail ValueError.bad_number
 }
 
 // Reads "5", "<5", ">5" or "5-10", and leaves what follows it, such as a unit.

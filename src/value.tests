@@ -21,6 +21,14 @@ test "a number is never read in part, or rounded" {
   expect parse(each("0.0000000001", "9223372037")) fails :bad_number
 }
 
+test "a number goes up to 9 billion, with up to 9 decimals" {
+  expect parse(each("9000000000", "09000000000.000000000")) == :exact(9_000_000_000)
+  expect parse("8999999999.999999999") == :exact(8_999_999_999.999999999)
+
+  number = each("9000000001", "9000000000.000000001", "5.0000000000")
+  expect parse("{each("", "<", ">", "1-")}{number}") fails :bad_number
+}
+
 test "a product prints in full" {
   expect multiply(0, 4.427).text() == "0"
   expect multiply(100, 1).text() == "100"
