@@ -1,5 +1,4 @@
 // One reading in the diary, such as "nitrate 5-10 mg/L as N".
-import scan
 import unicode
 import ./quantity { Quantity }
 import ./value { Measured }
@@ -16,12 +15,11 @@ pub fn parse(line: Str) -> Reading {
   if value_start == 0 { fail ReadingError.no_label }
   label = words[..value_start].join(" ").trim_suffix(":")
 
-  rest = words[value_start..].join(" ")
-  var scanner = scan.new(rest)
-  measured = value.read(edit scanner)
+  from_value = words[value_start..].join(" ")
+  (measured, rest) = value.read(from_value)
 
   // No word may be skipped here, since it could be the one that says "as N".
-  quantity = match rest[scanner.offset()..].words().list() {
+  quantity = match rest.words().list() {
     [] => Quantity(label, "")
     [unit] => Quantity(label, unit)
     [unit, "as" | "As" | "AS", basis] => Quantity("{label} as {basis}", unit)

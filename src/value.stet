@@ -1,6 +1,5 @@
 // What a test showed: one number, a bound or a range. The arithmetic is exact, so there's no
 // rounding that could take a bound to zero or close a range.
-import scan
 
 pub type NinePlaces = Decimal(9)
 pub type Amount = NinePlaces where it >= 0
@@ -113,23 +112,93 @@ pub fn parse_amount(text: Str) -> Amount? {
 // A comma is taken as part of the number, so that "0,5" is refused whole and not read as 0.
 const number_chars = ascii_set("0123456789.,")
 
-pub fn read_amount(edit scanner: scan.Scanner) -> Amount {
-  parse_amount(scanner.eat_word(number_chars)) else fail ValueError.bad_number
+// Returns the number at the start of a text, and all that follows it.
+fn read_amount(text: Str) -> (Amount, Str) {
+  claim if succeeds {
+    starts_with_amount(text, result.0) and result.1 == after_number(text)
+  }
+
+  claim if succeeds { skips_no_word(text, result.1) }
+
+  start = text.trim_start()
+  end = start.bytes.skip(0, number_chars)
+  (parse_amount(start[..end]) else fail ValueError.bad_number, start[end..])
 }
 
-// Reads "5", "<5", ">5" or "5-10", and leaves what follows it, such as a unit.
-pub fn read(edit scanner: scan.Scanner) -> Measured {
-  if scanner.eat_token("<") {
-    return Measured.of(:below(read_amount(edit scanner))) else fail ValueError.below_zero
+fn strip_range_sign(text: Str) -> Str? {
+  claim (result is none) == (after_range_sign(text) is none)
+  claim if result is some(rest) {
+    after_range_sign(text) == rest.bytes and skips_no_word(text, rest)
   }
 
-  if scanner.eat_token(">") { return :above(read_amount(edit scanner)) }
+  start = text.trim_start()
+  if start.starts_with("-") { return start["-".size..] }
+  if start.starts_with("–") { return start["–".size..] }
+  if start.starts_with("to ") { return start["to ".size..] }
+  none
+}
 
-  first = read_amount(edit scanner)
-  if scanner.eat_token("-") or scanner.eat_token("–") or scanner.eat_token("to ") {
-    second = read_amount(edit scanner)
-    return Measured.of(:between(first, second)) else fail ValueError.backward_range
+// Reads "5", "<5", ">5" or "5-10", and returns it with what follows it, such as a unit.
+pub fn read(text: Str) -> (Measured, Str) {
+  claim if succeeds { is_written_as(text, result.0, result.1) }
+
+  // Nothing is consumed that could be a unit or a basis.
+  claim if succeeds { skips_no_word(text, result.1) }
+
+  if text.strip_prefix("<") is some(after_sign) {
+    (limit, rest) = read_amount(after_sign)
+    return (Measured.of(:below(limit)) else fail ValueError.below_zero, rest)
   }
 
-  :exact(first)
+  if text.strip_prefix(">") is some(after_sign) {
+    (limit, rest) = read_amount(after_sign)
+    return (:above(limit), rest)
+  }
+
+  (first, after_first) = read_amount(text)
+  after_sign = strip_range_sign(after_first) else return (:exact(first), after_first)
+  (second, rest) = read_amount(after_sign)
+  (Measured.of(:between(first, second)) else fail ValueError.backward_range, rest)
+}
+
+// The text is this value, written as FORMAT.md says, and then `rest`.
+pub spec fn is_written_as(text: [u8], value: Measured, rest: [u8]) -> Bool {
+  match value {
+    :below(limit) => text.starts_with("<") and is_amount_and_rest(text[1..], limit, rest)
+    :above(limit) => text.starts_with(">") and is_amount_and_rest(text[1..], limit, rest)
+    :exact(amount) => is_amount_and_rest(text, amount, rest) and after_range_sign(rest) is none
+    :between(low, high) => starts_with_amount(text, low)
+      and after_range_sign(after_number(text)) is some(second)
+      and is_amount_and_rest(second, high, rest)
+  }
+}
+
+// The text ends in `rest`, and has no letters before that but those of "to".
+pub spec fn skips_no_word(text: [u8], rest: [u8]) -> Bool {
+  text.ends_with(rest) and every at in 0..text.size - rest.size {
+    text[at] is not 'a'..='z' | 'A'..='Z' or text[at] is 't' | 'o'
+  }
+}
+
+spec fn is_amount_and_rest(text: [u8], amount: Amount, rest: [u8]) -> Bool {
+  starts_with_amount(text, amount) and rest == after_number(text)
+}
+
+spec fn starts_with_amount(text: [u8], amount: Amount) -> Bool {
+  start = after_spaces(text)
+  billionths(start[..start.size - after_number(text).size]) == amount.units
+}
+
+spec fn after_spaces(text: [u8]) -> [u8] { text.trim_start_chars(ascii_set(" \t\n\r\u{c}")) }
+
+spec fn after_number(text: [u8]) -> [u8] {
+  after_spaces(text).trim_start_chars(ascii_set("0123456789.,"))
+}
+
+spec fn after_range_sign(text: [u8]) -> [u8]? {
+  start = after_spaces(text)
+  if start.starts_with("-") { return start[1..] }
+  if start.starts_with("–") { return start["–".size..] }
+  if start.starts_with("to ") { return start[3..] }
+  none
 }

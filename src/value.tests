@@ -1,7 +1,4 @@
-fn parse(text: Str) -> Measured {
-  var scanner = scan.new(text)
-  read(edit scanner)
-}
+fn parse(text: Str) -> Measured { read(text).0 }
 
 test "each kind of value is read" {
   expect parse("7.20") == :exact(7.2)
@@ -9,6 +6,11 @@ test "each kind of value is read" {
   expect parse(each("<0.25", "< .25")) == :below(0.25)
   expect parse(">160") == :above(160)
   expect parse(each("0-0.25", "0 - 0.25", "0–0.25", "0 to 0.25")) == :between(0, 0.25)
+}
+
+test "what follows a value is left whole" {
+  rest = each("", "ppm", " ppm as N", " total", " 000")
+  expect read("{each("5", "<5", "> 5", "1 to 5")}{rest}").1 == rest
 }
 
 test "a value that no test could show is refused" {
