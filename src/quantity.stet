@@ -8,6 +8,8 @@ pub type Label = nitrate(Basis) | unclear_nitrate | other(Text)
 pub data Quantity { label: Label, unit: Text }
 
 pub fn Quantity.new(label: Str, unit: Str) -> Quantity {
+  claim is_class_of(result.label, normalize(label)) and result.unit == normalize(unit)
+
   Quantity { label: classify(normalize(label)), unit: normalize(unit) }
 }
 
@@ -17,7 +19,7 @@ pub fn Label.is_same_test(self, other: Label) -> Bool {
 }
 
 // Ignores case and spacing, and turns subscripts into digits, as in NO₃.
-fn normalize(text: Str) -> Text {
+pub fn normalize(text: Str) -> Text {
   unicode.words(unicode.fold_simple(unicode.nfkc(text))).join(" ")
 }
 
@@ -42,7 +44,35 @@ fn stated_basis(label: Str) -> Basis? {
 
 // Only a whole label states a basis. Guessing from a part would take "NO3 (N)" for the ion.
 fn classify(label: Str) -> Label {
+  claim is_class_of(result, label)
+
   if stated_basis(label) is some(basis) { return :nitrate(basis) }
   if label.contains("nitrat") or label.contains("no3") { return :unclear_nitrate }
   :other(label)
+}
+
+// Whatever mentions nitrate is never taken for another test, whose factors aren't checked.
+spec fn is_class_of(class: Label, label: Str) -> Bool {
+  spec mentions_nitrate = label.contains("nitrat") or label.contains("no3")
+  match class {
+    :nitrate(:ion) => is_ion_label(label)
+    :nitrate(:nitrogen) => is_nitrogen_label(label)
+    :unclear_nitrate =>
+      mentions_nitrate and not is_ion_label(label) and not is_nitrogen_label(label)
+    :other(name) => name == label and not mentions_nitrate
+  }
+}
+
+// These list in full the labels that FORMAT.md allows, as `normalize` leaves them.
+spec fn is_ion_label(label: Str) -> Bool {
+  label is "no3" | "no3 as no3" | "nitrate as no3" | "nitrate ion" | "nitrate ion as no3"
+}
+
+spec fn is_nitrogen_label(label: Str) -> Bool {
+  label is "no3 as n" | "no3 as nitrogen" | "no3 as no3-n"
+    or label is "nitrate as n" | "nitrate as nitrogen" | "nitrate as no3-n"
+    or label is "no3-n" | "no3-n as n" | "no3-n as nitrogen" | "no3-n as no3-n"
+    or label is "nitrate-n" | "nitrate-n as n" | "nitrate-n as nitrogen" | "nitrate-n as no3-n"
+    or label is "nitrate-nitrogen" | "nitrate-nitrogen as n"
+    or label is "nitrate-nitrogen as nitrogen" | "nitrate-nitrogen as no3-n"
 }

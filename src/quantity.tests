@@ -21,6 +21,44 @@ test "any other mention of nitrate is unclear" {
   expect label_of(label) == :unclear_nitrate
 }
 
+// The claims begin where `normalize` ends, so these two try it on the ways that people type.
+type Typing = lower | upper | full_width
+
+fn retyped(label: Str, typings: [Typing], space: Str) -> Text {
+  var text = ""
+  for at, byte in label.bytes {
+    typing = if typings.is_empty() { Typing.lower } else { typings[at % typings.size] }
+    match (byte, typing) {
+      (' ', _) => text.add(space)
+      ('3', :upper) => text.add("₃")
+      (_, :lower) => text.push_char(Char(byte))
+      (_, :upper) => text.push_char(Char(byte.upper_ascii()))
+      (_, :full_width) => text.push_char(Char.of(u32(byte) + 0xfee0) else panic("it's a letter"))
+    }
+  }
+
+  text
+}
+
+table Sample     | typed: Str                  | class: Label {
+  formula        | "no3"                       | :nitrate(:ion)
+  ion_in_words   | "nitrate ion as no3"        | :nitrate(:ion)
+  formula_as_n   | "no3 as n"                  | :nitrate(:nitrogen)
+  nitrogen_twice | "nitrate-nitrogen as no3-n" | :nitrate(:nitrogen)
+  bare           | "nitrate"                   | :unclear_nitrate
+  contradiction  | "no3-n as no3"              | :unclear_nitrate
+}
+
+test "case, width and spacing don't change a label" (sample: Sample, typings: List<Typing>) {
+  space = each(" ", "  ", "\t", "\u{a0}", "\u{3000}")
+  expect label_of(retyped(" {sample.typed} ", typings, space)) == sample.class
+}
+
+test "no mark or letter beside NO3 is overlooked" (mark: Char) {
+  if mark.is_space() { return }
+  expect label_of(each("{mark}NO3", "NO3 {mark}", "NO3{mark}", "NO3{mark}N")) != :nitrate(:ion)
+}
+
 test "nitrite isn't nitrate" {
   expect label_of("Nitrite") == :other("nitrite")
   expect label_of("NO2-N") == :other("no2-n")
