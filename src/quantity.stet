@@ -13,13 +13,26 @@ pub fn Quantity.new(label: Str, unit: Str) -> Quantity {
   Quantity { label: classify(normalize(label)), unit: normalize(unit) }
 }
 
+// For a basis that comes after the unit, as in "nitrate 5 ppm as N".
+pub fn Quantity.with_basis(label: Str, basis: Str, unit: Str) -> Quantity {
+  claim is_class_of(result.label, name_as(label, basis)) and result.unit == normalize(unit)
+
+  // Whatever the label says, it can't overrule that basis.
+  claim if result.label == :nitrate(:ion) { normalize(basis) == "no3" }
+  claim if result.label == :nitrate(:nitrogen) { normalize(basis) is "n" | "nitrogen" | "no3-n" }
+
+  Quantity { label: classify(name_as(label, basis)), unit: normalize(unit) }
+}
+
+fn name_as(label: Str, basis: Str) -> Text { normalize(label) + " as " + normalize(basis) }
+
 // Nitrate is one test, whatever its basis.
 pub fn Label.is_same_test(self, other: Label) -> Bool {
   self == other or (self is :nitrate(_) and other is :nitrate(_))
 }
 
 // Ignores case and spacing, and turns subscripts into digits, as in NO₃.
-pub fn normalize(text: Str) -> Text {
+fn normalize(text: Str) -> Text {
   unicode.words(unicode.fold_simple(unicode.nfkc(text))).join(" ")
 }
 

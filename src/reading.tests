@@ -26,6 +26,24 @@ test "words after the unit are never ignored" {
   expect parse(line) fails ReadingError.extra_words
 }
 
+// Every list of up to three of these follows the unit.
+const stray_words: List<Text> = ["", "as", "N", "NO3", "ppm", "to", "10", "-", ":"]
+
+test "after the value, only a unit and a basis are accepted" {
+  picked = [each(stray_words), each(stray_words), each(stray_words)]
+  words = picked.filter(word => word != "")
+  line = "NO3 {each("5", "<5", "5-10")} ppm {words.join(" ")}"
+  if words.is_empty() or words == ["as", "NO3"] {
+    expect parse(line).quantity == Quantity("NO3", "ppm")
+  } else if words == ["as", "N"] {
+    expect parse(line).quantity == Quantity("NO3-N", "ppm")
+  } else if words is ["as", _] {
+    expect parse(line).quantity.label == :unclear_nitrate
+  } else {
+    expect parse(line) fails ReadingError.extra_words
+  }
+}
+
 test "a reading needs a label and a number" {
   expect parse("<5 ppm") fails ReadingError.no_label
   expect parse(each("NO3", "NO3 ND", "NO3 -5 ppm", "NO3 ≤5 ppm")) fails ReadingError.no_value
