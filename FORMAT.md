@@ -62,8 +62,29 @@ The whole table is refused if:
 - a nitrate label is unclear, or a row converts between nitrate and something else.
 - a factor isn't a number as the diary has them, isn't above 0, or isn't 1 where the label and unit
   stay the same.
-- a nitrate factor between mg/L or ppm would confuse the two kinds. It has to be 4 to 5 from nitrogen
-  to the ion, 0.2 to 0.25 the other way, and 0.9 to 1.1 on one basis. In other units it's trusted.
+- a nitrate factor would confuse the two kinds, as below.
+
+## Nitrate factors
+| From | To the ion's weight | To nitrogen's weight | To moles |
+|-|-|-|-|
+| The ion's weight | 0.9 to 1.1 | 0.2 to 0.25 | 0.014 to 0.018 |
+| Nitrogen's weight | 4 to 5 | 0.9 to 1.1 | 0.064 to 0.08 |
+| Moles, of either | 55 to 70 | 12.5 to 15.5 | 0.9 to 1.1 |
+
+A factor has to be in its range, scaled by the sizes of its units. So from `NO3-N` in ppb to `NO3` in
+mg/L, it's 0.004 to 0.005. These units are known, and `u` may stand for `µ`:
+
+| Size | Weights | Moles |
+|-|-|-|
+| A millionth | ppb, µg/L | µmol/L, µmol/kg, µM |
+| A thousandth | ppm, mg/L, mg/kg | mmol/L, mM, meq/L |
+| One | g/L | mol/L |
+
+Any other unit, or none, is taken for a weight unless it has `mol` in it. Its size is unknown, so it
+can only be compared with itself. Where that leaves a row unchecked, it's compared with each row
+whose `unit` can be compared with its own: either factor, divided by the other, has to be in the range
+between those two. So `NO3-N` in gpg needs 4 to 5 times the factor of `NO3` in gpg. With no such row,
+the factor is trusted.
 
 # The output
 There's a row for each reading, and for each heading with a problem, in the diary's order.

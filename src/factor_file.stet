@@ -81,6 +81,7 @@ fn row_message(error: RowError) -> Text {
     :changes_itself => "the factor from a label and unit to themselves has to be 1"
     :repeated => "an earlier row has the same label and unit"
     :second_target => "an earlier row gives this test another to_label or to_unit"
+    :nitrate_factors_disagree => "beside an earlier row's, this factor would confuse NO3 with NO3-N"
     :wrong_nitrate_factor(range) => {
       low = range.low.text().without_trailing_zeros()
       high = range.high.text().without_trailing_zeros()

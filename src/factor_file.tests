@@ -45,3 +45,10 @@ test "a bad row is refused with its line" {
   expect refusal("{header}NO3-N,ppm,4,427,NO3,ppm") == "2: a row needs as many cells as the header"
   expect refusal("{header}pH,,1,pH,\n\"KH").starts_with("3: ")
 }
+
+test "ppb of nitrogen can't pass for ppb of the ion" {
+  expect refusal("{header}NO3,ppb,0.001,NO3,mg/L\nNO3-N,ppb,0.001,NO3,mg/L")
+    == "3: this factor would confuse NO3 with NO3-N: expected one from 0.004 to 0.005"
+  expect refusal("{header}NO3,gpg,17.1,NO3,mg/L\nNO3-N,gpg,17.1,NO3,mg/L")
+    == "3: beside an earlier row's, this factor would confuse NO3 with NO3-N"
+}

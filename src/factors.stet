@@ -1,5 +1,6 @@
 // The user's table of conversion factors, and the conversion of a reading by it.
-import ./quantity { Basis, Quantity }
+import ./nitrate_units { FactorRange, plausible_factors }
+import ./quantity { Quantity }
 import ./reading { Reading }
 import ./value { Factor, Product, Value, is_scaled }
 
@@ -21,21 +22,9 @@ pub type RowError =
   | wrong_nitrate_factor(FactorRange)
   | repeated
   | second_target
-
-pub data FactorRange { low: Factor, high: Factor }
+  | nitrate_factors_disagree
 
 pub type Unconverted = unclear_basis | no_factor
-
-// The ion weighs about 4.43 times as much as its nitrogen. These ranges leave the digits to the
-// user, and room for the density of seawater, but not for a factor that's inverted or left at 1.
-table plausible_factors(from: Basis, to: Basis) -> FactorRange {
-  :nitrogen | :ion      => FactorRange { low: 4, high: 5 }
-  :ion      | :nitrogen => FactorRange { low: 0.2, high: 0.25 }
-  _         | _         => FactorRange { low: 0.9, high: 1.1 }
-}
-
-// Other units are left to the user. In mmol/L, for one, both kinds of nitrate have the same number.
-fn is_kit_unit(unit: Str) -> Bool { unit == "mg/l" or unit == "ppm" }
 
 fn Conversion.flaw(self) -> RowError? {
   if @source.label is :unclear_nitrate or @target.label is :unclear_nitrate {
@@ -45,11 +34,8 @@ fn Conversion.flaw(self) -> RowError? {
   if (@source.label is :nitrate(_)) != (@target.label is :nitrate(_)) { return :changes_test }
   if @source == @target and @factor != 1 { return :changes_itself }
 
-  if (@source.label, @target.label) is (:nitrate(from), :nitrate(to))
-      and is_kit_unit(@source.unit)
-      and is_kit_unit(@target.unit) {
-    range = plausible_factors(from, to)
-    if not (range.low <= @factor <= range.high) { return :wrong_nitrate_factor(range) }
+  if plausible_factors(@source, @target) is some(range) and not range.has(@factor) {
+    return :wrong_nitrate_factor(range)
   }
 
   none
@@ -59,10 +45,19 @@ fn Conversion.mentions(self, quantity: Quantity) -> Bool {
   @source.label.is_same_test(quantity.label) or @target.label.is_same_test(quantity.label)
 }
 
+// A factor that can't be checked alone is checked beside the others. Two rows with one target imply
+// a factor between their sources, which is the first's divided by the second's.
+fn implies_wrong_factor(a: Conversion, b: Conversion) -> Bool {
+  plausible_factors(a.source, a.target) is none
+    and plausible_factors(a.source, b.source) is some(range)
+    and not range.has_ratio(a.factor, b.factor)
+}
+
 fn clash(a: Conversion, b: Conversion) -> RowError? {
   if a.source == b.source { return :repeated }
   is_same_test = a.mentions(b.source) or a.mentions(b.target)
   if is_same_test and (a.target != b.target or a.caption != b.caption) { return :second_target }
+  if implies_wrong_factor(a, b) or implies_wrong_factor(b, a) { return :nitrate_factors_disagree }
   none
 }
 
@@ -115,12 +110,12 @@ pub proof fn units_are_consistent(factors: Table, a: Reading, b: Reading) {
 }
 
 // Whatever the table, 10 ppm of nitrogen comes out as far more nitrate than 10 ppm of the ion does.
+// That holds in any unit that doesn't count moles, whichever unit they come out in.
 pub proof fn nitrogen_never_passes_for_ion(factors: Table, ion: Reading, nitrogen: Reading) {
   require factors.has_factor(ion.quantity), factors.has_factor(nitrogen.quantity)
   require ion.quantity.label == :nitrate(:ion), nitrogen.quantity.label == :nitrate(:nitrogen)
   require ion.value == nitrogen.value
-  require is_by_weight(ion.quantity), is_by_weight(nitrogen.quantity)
-  require is_by_weight(factors.convert(ion).quantity)
+  require is_same_weight(ion.quantity.unit, nitrogen.quantity.unit)
 
   claim top(factors.convert(nitrogen).value) >= 3 * top(factors.convert(ion).value)
 
@@ -131,8 +126,35 @@ pub proof fn nitrogen_never_passes_for_ion(factors: Table, ion: Reading, nitroge
   prove is_scaled(factors.convert(nitrogen).value, ion.value, nitrogen_row.factor)
 }
 
-spec fn is_by_weight(quantity: Quantity) -> Bool {
-  quantity.unit == "ppm" or quantity.unit == "mg/l"
+spec fn is_same_weight(a: Str, b: Str) -> Bool {
+  (a == b and not a.contains("mol") and a is not "mm" | "μm" | "um" | "meq/l")
+    or (a is "ppm" | "mg/l" and b is "ppm" | "mg/l")
+}
+
+// Whatever the table, a row between known units keeps the amount of nitrate to within 15%. Taking
+// one kind for the other would change it more than fourfold.
+pub proof fn nitrate_is_conserved(factors: Table, row: Conversion, before: Int, after: Int) {
+  require factors.rows.has(row)
+  require nitrate_in_one(row.source) == before, nitrate_in_one(row.target) == after
+
+  claim 85 * before * 1_000_000_000
+    <= 100 * row.factor.units * after
+    <= 115 * before * 1_000_000_000
+}
+
+// How much nitrate a reading of 1 stands for, counted in 868ths of a µmol/L, since 868 is 14 * 62.
+spec fn nitrate_in_one(quantity: Quantity) -> Int? {
+  :nitrate(basis) = quantity.label else return none
+  microgram = if basis == :ion { 14 } else { 62 }
+  match quantity.unit {
+    "ppb" | "μg/l" | "ug/l" => microgram
+    "ppm" | "mg/l" | "mg/kg" => 1000 * microgram
+    "g/l" => 1_000_000 * microgram
+    "μmol/l" | "umol/l" | "μmol/kg" | "umol/kg" | "μm" | "um" => 868
+    "mmol/l" | "mm" | "meq/l" => 868_000
+    "mol/l" => 868_000_000
+    else => none
+  }
 }
 
 spec fn top(value: Value<Product>) -> Int {

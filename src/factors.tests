@@ -46,6 +46,14 @@ test "a factor that would confuse the two kinds of nitrate is refused" {
     row("NO3-N,mg/L", 0.2259, "NO3,mg/L"),
     row("NO3,ppm", 4.427, "NO3-N,ppm"),
     row("NO3,ppm", 4.427, "NO3,mg/L"),
+    row("NO3-N,ppb", 0.001, "NO3,mg/L"),
+    row("NO3-N,ppm", 1000, "NO3,µg/L"),
+    row("NO3-N,mmol/L", 14.007, "NO3,mg/L"),
+    row("NO3,µM", 0.062, "NO3-N,mg/L"),
+    row("NO3-N,mg/L", 0.01613, "NO3,mmol/L"),
+    row("NO3-N,nmol/L", 4.427, "NO3,nmol/L"),
+    row("NO3-N,gpg", 1, "NO3,gpg"),
+    row("NO3-N", 1, "NO3"),
   )
   expect table_of([wrong]) fails :wrong_nitrate_factor(_)
 }
@@ -55,9 +63,60 @@ test "sound factors are accepted" {
     row("NO3,mg/L", 0.2259, "NO3-N,mg/L"),
     row("NO3-N,ppm", 4.54, "NO3,mg/L"),
     row("NO3-N,mmol/L", 1, "NO3,mmol/L"),
+    row("NO3-N,nmol/L", 1, "NO3,nmol/L"),
+    row("NO3-N,gpg", 4.427, "NO3,gpg"),
+    row("NO3,gpg", 17.118, "NO3,mg/L"),
     row("pH", 1, "pH"),
   )
   expect table_of([sound]).rows == [sound]
+}
+
+// A size is in grams or moles to the liter.
+table Unit  | spelled: Str | size: F64 | is_weight: Bool {
+  ppb       | "ppb"        | 1e-6      | true
+  microgram | "µg/L"       | 1e-6      | true
+  ppm       | "ppm"        | 1e-3      | true
+  gram      | "g/L"        | 1.0       | true
+  micromole | "µmol/kg"    | 1e-6      | false
+  millimole | "mM"         | 1e-3      | false
+  mole      | "mol/L"      | 1.0       | false
+}
+
+fn moles_in_one(label: Str, unit: Unit) -> F64 {
+  if not unit.is_weight { return unit.size }
+  unit.size / if label == "NO3" { 62.004 } else { 14.007 }
+}
+
+fn factor_near(number: F64) -> Factor {
+  value.NinePlaces.from_float(number, :half_even) else panic("it's within 9 billion")
+}
+
+test "between known units the true factor is accepted, and not one that's off by the basis" {
+  (from, from_unit) = (each("NO3", "NO3-N"), each(Unit.all))
+  (to, to_unit) = (each("NO3", "NO3-N"), each(Unit.all))
+  (source, target) = ("{from},{from_unit.spelled}", "{to},{to_unit.spelled}")
+  exact = moles_in_one(from, from_unit) / moles_in_one(to, to_unit)
+
+  expect table_of([row(source, factor_near(exact), target)]) succeeds
+  expect table_of([row(source, factor_near(exact * each(4.427, 0.2259)), target)]) fails
+}
+
+test "beside an unknown unit, nitrate rows are checked against each other" {
+  wrong = each(
+    [row("NO3,gpg", 17.118, "NO3,mg/L"), row("NO3-N,gpg", 17.118, "NO3,mg/L")],
+    [row("NO3,gpg", 75.78, "NO3,mg/L"), row("NO3-N,gpg", 17.118, "NO3,mg/L")],
+    [row("NO3", 1, "NO3,mg/L"), row("NO3-N", 1, "NO3,mg/L")],
+    [row("NO3,ppm", 0.0584, "NO3,gpg"), row("NO3-N,ppb", 0.0000584, "NO3,gpg")],
+    [row("NO3,nmol/L", 0.000062, "NO3,ppm"), row("NO3-N,nmol/L", 0.000274, "NO3,ppm")],
+  )
+  expect table_of(each(copy wrong[..], wrong.reversed())) fails :nitrate_factors_disagree
+
+  sound = each(
+    [row("NO3,gpg", 17.118, "NO3,mg/L"), row("NO3-N,gpg", 75.78, "NO3,mg/L")],
+    [row("NO3,ppm", 0.0584, "NO3,gpg"), row("NO3-N,ppb", 0.000259, "NO3,gpg")],
+    [row("NO3,nmol/L", 0.000062, "NO3,ppm"), row("NO3-N,nmol/L", 0.000062, "NO3,ppm")],
+  )
+  expect table_of(each(copy sound[..], sound.reversed())) succeeds
 }
 
 test "a table can't contradict itself" {
