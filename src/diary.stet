@@ -26,6 +26,10 @@ type LineKind = ignored | heading | reading
 // Whatever might be meant as a heading counts as one, even if it can't be read. Otherwise the
 // readings under it would be filed under the tank above.
 fn kind_of(line: Str) -> LineKind {
+  // The claims below go by this function, so it has to say for itself that it hides no reading.
+  claim (result == :ignored) == (unicode.trim(line).bytes.first() is none | some('#'))
+  claim if unicode.trim(line).bytes.first() is some('0'..='9') { result == :heading }
+
   text = unicode.trim(line)
   if text.is_empty() or text.starts_with("#") { return :ignored }
   if line.starts_with(text) or text[0].is_digit() { :heading } else { :reading }
@@ -38,8 +42,27 @@ fn parse_heading(line: Str) -> Heading? {
   Heading { date: try time.Date.parse(words[0]), tank: words[1..].join(" ") }
 }
 
+// What has to become of a reading: it's the table's conversion of this line, or says why there's
+// none.
+spec fn is_outcome_of(outcome: Outcome, line: Str, heading: Heading?, conversions: Table) -> Bool {
+  if reading.parse(line) returns parsed {
+    if parsed.quantity.label is :unclear_nitrate {
+      outcome is :reported(:unclear_basis)
+    } else if not conversions.has_factor(parsed.quantity) {
+      outcome is :reported(:no_factor)
+    } else if heading is none {
+      outcome is :reported(:no_heading)
+    } else {
+      conversions.convert(parsed) returns expected and outcome == :converted(expected)
+    }
+  } else {
+    outcome is :reported(:bad_reading(_) | :bad_value(_))
+  }
+}
+
 fn convert_line(line: Str, heading: Heading?, conversions: Table) -> Outcome {
   claim if heading is none { result is :reported(_) }
+  claim is_outcome_of(result, line, heading, conversions)
 
   converted = conversions.convert(reading.parse(line)) catch e {
     return :reported(match e {
@@ -59,9 +82,17 @@ fn starts_with_reading(lines: [Str]) -> Bool {
 
 // Returns a record for each reading, and for each heading that has a problem, in the diary's order.
 pub fn convert(text: Str, conversions: Table) -> List<Record> {
-  // With only CR between its lines, a whole diary would pass for one comment.
-  with_line_feeds = text.replace("\r\n", "\n").replace("\r", "\n")
-  convert_lines(with_line_feeds.lines(), conversions)
+  // This passes the claims of `convert_lines` on to the command.
+  claim result == convert_lines(with_line_feeds(text).lines(), conversions)
+
+  convert_lines(with_line_feeds(text).lines(), conversions)
+}
+
+// With only CR between its lines, a whole diary would pass for one comment.
+fn with_line_feeds(text: Str) -> Text {
+  claim not result.has('\r')
+
+  text.replace("\r\n", "\n").replace("\r", "\n")
 }
 
 // The heading in force after the first `count` lines. It's none if the last one couldn't be read.
@@ -69,6 +100,16 @@ spec fn last_heading(lines: [Str], count: Int) -> Heading? {
   if count <= 0 or count > lines.size { return none }
   line = lines[count - 1]
   if kind_of(line) == :heading { parse_heading(line) } else { last_heading(lines, count - 1) }
+}
+
+spec fn is_record_of(record: Record, lines: [Str], conversions: Table) -> Bool {
+  if not (1 <= record.line <= lines.size) { return false }
+  line = lines[record.line - 1]
+  record.original == unicode.trim(line) and match kind_of(line) {
+    :ignored => false
+    :reading => is_outcome_of(record.outcome, line, record.heading, conversions)
+    :heading => record.outcome is :reported(:bad_heading | :no_readings)
+  }
 }
 
 fn convert_lines(lines: [Str], conversions: Table) -> List<Record> {
@@ -82,12 +123,24 @@ fn convert_lines(lines: [Str], conversions: Table) -> List<Record> {
   claim every i in 0..result.size, j in 0..i { result[j].line < result[i].line }
   claim every record in result { record.heading == last_heading(lines, record.line) }
 
+  // Each record comes from its own line.
+  claim every record in result { is_record_of(record, lines, conversions) }
+
+  // What might be a misplaced reading is never passed over in silence.
+  claim every i in 0..lines.size {
+    if kind_of(lines[i]) == :heading and parse_heading(lines[i]) is none {
+      any record in result { record.line == i + 1 }
+    }
+  }
+
   var records = List<Record>(), heading: Heading? = none
   for index, line in lines {
     invariant heading == last_heading(lines, index)
     invariant every record in records {
       record.line <= index and record.heading == last_heading(lines, record.line)
     }
+
+    invariant every record in records { is_record_of(record, lines, conversions) }
 
     outcome: Outcome = match kind_of(line) {
       :ignored => continue

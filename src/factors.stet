@@ -96,7 +96,7 @@ pub fn Table.convert(self, reading: Reading) -> Converted {
   }
 }
 
-spec fn Table.has_factor(self, quantity: Quantity) -> Bool {
+pub spec fn Table.has_factor(self, quantity: Quantity) -> Bool {
   any row in @rows { row.source == quantity }
 }
 
