@@ -1,9 +1,45 @@
 // Writes the diary's records as CSV, and words their problems.
 import csv
+import system
 import ./diary { Problem, Record }
 import ./value { Product, Value }
 
+const columns: List<Text> = [
+  "line", "date", "tank", "test", "kind", "value", "low", "high", "unit", "problem", "original",
+]
+
 // Only an exact reading fills `value`, so a sum or a chart of that column can't take in a bound.
+spec fn shows_value(cells: [Text], value: Value<Product>) -> Bool {
+  match value {
+    :exact(number) => cells == ["exact", number.text(), "", ""]
+    :below(limit) => cells == ["below", "", "", limit.text()]
+    :above(limit) => cells == ["above", "", limit.text(), ""]
+    :between(low, high) => cells == ["range", "", low.text(), high.text()]
+  }
+}
+
+// The row has the record's cells, in the order of `columns`.
+spec fn shows(row: [Text], record: Record) -> Bool {
+  [line, date, tank, test, kind, value, low, high, unit, problem, original] = row else return false
+  has_heading = match record.heading {
+    some(heading) => date == heading.date.text() and tank == heading.tank
+    none => date == "" and tank == ""
+  }
+
+  has_outcome = match record.outcome {
+    :converted(converted) => shows_value([kind, value, low, high], converted.value)
+      and test == converted.caption.label
+      and unit == converted.caption.unit
+      and problem == ""
+    // A reading that wasn't converted has no number that could be mistaken for one that was.
+    :reported(reason) => [test, kind, value, low, high, unit].all(cell => cell == "")
+      and problem != ""
+      and (problem == "unclear_basis") == (reason is :unclear_basis)
+  }
+
+  line == "{record.line}" and original == record.original and has_heading and has_outcome
+}
+
 data Row {
   line: Int,
   date: Text,
@@ -18,33 +54,27 @@ data Row {
   original: Text,
 }
 
-Row is csv.Csv
+fn cells_of(record: Record) -> List<Text> {
+  claim shows(result, record)
 
-// The text in a row's columns kind, value, low and high.
-spec fn shows(row: Row, value: Value<Product>) -> Bool {
-  spec cells = (row.kind, row.value, row.low, row.high)
-  match value {
-    :exact(number) => cells == ("exact", number.text(), "", "")
-    :below(limit) => cells == ("below", "", "", limit.text())
-    :above(limit) => cells == ("above", "", limit.text(), "")
-    :between(low, high) => cells == ("range", "", low.text(), high.text())
-  }
+  row = row_of(record)
+  [
+    "{row.line}",
+    row.date,
+    row.tank,
+    row.test,
+    row.kind,
+    row.value,
+    row.low,
+    row.high,
+    row.unit,
+    row.problem,
+    row.original,
+  ]
 }
 
 fn row_of(record: Record) -> Row {
-  claim result.line == record.line and result.original == record.original
-  claim if record.outcome is :converted(converted) {
-    shows(result, converted.value)
-      and result.test == converted.caption.label
-      and result.unit == converted.caption.unit
-  }
-
-  // A reading that wasn't converted has no number that could be mistaken for one that was.
-  claim if record.outcome is :reported(_) {
-    result.value == "" and result.low == "" and result.high == "" and result.problem != ""
-  }
-
-  date = record.heading.map(heading => "{heading.date}") else ""
+  date = record.heading.map(heading => heading.date.text()) else ""
   tank = record.heading?.tank else ""
   row = Row { line: record.line, date, tank, original: record.original }
   match record.outcome {
@@ -61,15 +91,44 @@ fn row_of(record: Record) -> Row {
   }
 }
 
+// A reader finds these cells, apart from any ' that keeps one from running as a formula.
+spec fn reads_back_as(found: [List<u8>], cells: [Text]) -> Bool {
+  found.size == cells.size
+    and every i in 0..cells.size { csv.reads_back_as(found[i], cells[i], true) }
+}
+
 pub fn to_csv(records: [Record]) -> Text {
-  // A cell is marked with a ' only if a spreadsheet would run it as a formula.
-  formats = csv.column_names<Row>().map(_ => csv.ColumnFormat.general)
-  var writer = csv.Writer.for_people(',', formats, line_ending: :lf)
-  writer.write_header<Row>()
-  for record in records {
-    writer.write_record(row_of(record)) catch _ { panic("a Row fits its own header") }
+  // Whatever the cells hold, a CSV reader finds the header and then one row for each record.
+  claim csv.is_table(result, ',', system.no_limit)
+  claim {
+    spec found = csv.table_of(result, ',')
+    found.size == records.size + 1
+      and reads_back_as(found[0], columns)
+      and every i, record in records { reads_back_as(found[i + 1], cells_of(record)) }
   }
 
+  // A cell is marked with a ' only if a spreadsheet would run it as a formula.
+  var writer = csv.Writer.for_people(',', line_ending: :lf)
+  spec var rows: List<List<Text>> = [columns]
+  writer.write_row(columns)
+  proof csv.written_table_grows(writer.pending_text(), "", rows, 0, writer)
+  for index, record in records {
+    invariant writer.escapes_formulas() and writer.separator_byte() == ','
+    invariant rows.size == index + 1 and rows[0] == columns
+    invariant every row in rows { row.size == columns.size }
+    invariant every i in 0..index { rows[i + 1] == cells_of(records[i]) }
+    invariant csv.is_written_table(writer.pending_text(), rows, ',', true)
+
+    cells = cells_of(record)
+    spec before = writer.pending_text()
+    spec earlier = rows
+    writer.write_row(cells)
+    spec rows = rows + [cells]
+    prove rows[..index + 1] == earlier
+    proof csv.written_table_grows(writer.pending_text(), before, rows, index + 1, writer)
+  }
+
+  proof csv.written_table_reads_back(writer.pending_text(), rows, ',', true)
   writer.take_text()
 }
 
