@@ -66,24 +66,62 @@ pub fn scale(value: Measured, factor: Factor) -> Value<Product> {
 
 // Prints every decimal place that isn't a trailing zero.
 pub fn Product.text(self) -> Text {
-  digits = @units.text().pad_start(19, '0')
-  point = digits.size - 18
-  "{digits[..point]}.{digits[point..]}".without_trailing_zeros()
+  claim units_in(result, 18) == @units
+
+  whole = @units / 1_000_000_000_000_000_000
+  var fraction = Int(@units % 1_000_000_000_000_000_000), places = 18
+  proof decimal_back(whole)
+  if fraction == 0 { return whole.text() }
+
+  while fraction % 10 == 0 {
+    invariant 1 <= places <= 18 and 0 < fraction < 10.power(places)
+    invariant fraction * 10.power(18 - places) == @units % 1_000_000_000_000_000_000
+
+    fraction /= 10
+    places -= 1
+  }
+
+  proof padded_digits(fraction, places)
+  proof cut_join(decimal(whole), '.', zero_padded(fraction, places))
+  "{whole.text()}.{fraction.zero_pad(places)}"
+}
+
+proof fn padded_digits(number: Int, places: Int) {
+  require 1 <= places, 0 <= number < 10.power(places)
+
+  claim zero_padded(number, places).size == places and is_digits(zero_padded(number, places))
+  claim value_of_digits(zero_padded(number, places), 10) == number
+
+  int_reads_back(number, places)
+  fits_in_places(number, places)
+}
+
+proof fn fits_in_places(number: Int, places: Int) {
+  require 1 <= places, 0 <= number < 10.power(places)
+
+  claim decimal(number).size <= places
+
+  if number >= 10 { fits_in_places(number / 10, places - 1) }
 }
 
 spec fn is_digits(text: [u8]) -> Bool {
   every byte in text { '0' <= byte <= '9' }
 }
 
-// The billionths that a text stands for, if it's a number as FORMAT.md defines one.
-pub spec fn billionths(text: [u8]) -> Int? {
+// The number that plain digits stand for, counted in units of the last of so many decimal places.
+spec fn units_in(text: [u8], places: Size) -> Int? {
   whole = text.cut('.').0
   decimals = text.cut('.').1 else ""
   if not is_digits(whole) or not is_digits(decimals) { return none }
-  if whole.size + decimals.size == 0 or decimals.size > 9 { return none }
+  if whole.size + decimals.size == 0 or decimals.size > places { return none }
 
-  count = value_of_digits(whole, 10) * 1_000_000_000
-    + value_of_digits(decimals, 10) * 10.power(9 - decimals.size)
+  value_of_digits(whole, 10) * 10.power(places)
+    + value_of_digits(decimals, 10) * 10.power(places - decimals.size)
+}
+
+// The billionths that a text stands for, if it's a number as FORMAT.md defines one.
+pub spec fn billionths(text: [u8]) -> Int? {
+  count = try units_in(text, 9)
   if count <= 9_000_000_000 * 1_000_000_000 { count } else { none }
 }
 
