@@ -36,25 +36,61 @@ fn read_table(file: cli.File) -> Table {
 // Prints one line on standard error, with any control characters escaped.
 fn complain(message: Str) { Log.line("tankcsv: {system.unquoted_line(message)}") }
 
+fn complain_of_line(name: Str, line: Int, problem: diary.Problem, original: Str) {
+  complain("{name}:{line}: {report.explain(problem)}: {original}")
+}
+
+// Returns whether there were any.
+fn complain_of_problems(name: Str, records: [diary.Record]) -> Bool {
+  claim result == records.any(record => record.outcome is :reported(_))
+  claim every record in records {
+    if record.outcome is :reported(problem) { complain_of_line(_, record.line, problem, _) called }
+  }
+
+  var has_problem = false
+  for index, record in records {
+    invariant every earlier in records[..index] {
+      if earlier.outcome is :reported(problem) {
+        complain_of_line(_, earlier.line, problem, _) called
+      }
+    }
+
+    if record.outcome is :reported(problem) {
+      complain_of_line(name, record.line, problem, record.original)
+      has_problem = true
+    }
+  }
+
+  has_problem
+}
+
 fn run(options: Options) -> u8 {
+  // What's printed is the CSV of this diary by this table, and the exit code tells of any problem.
+  claim if succeeds and result != 3 {
+    any read_table(file) returned conversions {
+      file == options.factors and any read_text(path, _) returned text {
+        spec records = diary.convert(text, conversions)
+        path == options.diary?.path()
+          and io.printed() == report.to_csv(records).bytes
+          and complain_of_problems(_, records) called
+          and result == if records.any(record => record.outcome is :reported(_)) { 1 } else { 0 }
+      }
+    }
+  }
+
+  claim if fails { io.printed() == "".bytes }
+
   conversions = read_table(options.factors)
   name = options.diary?.file()?.text() else "standard input"
   records = diary.convert(read_text(options.diary?.path(), name), conversions)
-
-  var exit_code: u8 = 0
-  for record in records {
-    if record.outcome is :reported(problem) {
-      complain("{name}:{record.line}: {report.explain(problem)}: {record.original}")
-      exit_code = 1
-    }
-  }
+  has_problem = complain_of_problems(name, records)
 
   io.with_stdout(add => add(report.to_csv(records))) catch e {
     complain("the output is incomplete: {e.text()}")
     return 3
   }
 
-  exit_code
+  if has_problem { 1 } else { 0 }
 }
 
 fn main() -> u8 {
