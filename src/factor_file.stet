@@ -13,12 +13,21 @@ type CellError = wrong_cell_count | no_label | unit_has_spaces | bad_factor
 
 // One bad row refuses the whole table, since nothing should be converted by a table in doubt.
 pub fn parse(text: Str) -> Table {
+  claim if succeeds { has_true_captions(result) }
+
   read_rows(text) catch csv.ParseError(e) {
     fail TableError { line: e.line, message: "{e.kind.message()}" }
   }
 }
 
+// The table's checks go by a row's target, while the output shows its caption.
+spec fn has_true_captions(conversions: Table) -> Bool {
+  every row in conversions.rows { row.target == Quantity(row.caption.label, row.caption.unit) }
+}
+
 fn read_rows(text: Str) -> Table {
+  claim if succeeds { has_true_captions(result) }
+
   var reader = csv.reader(text, ',')
   header: List<Text> = if reader.next() { trimmed(reader.row) } else { [] }
   if header.first_items(columns.size) != columns {
@@ -28,11 +37,13 @@ fn read_rows(text: Str) -> Table {
     }
   }
 
-  var result = Table()
+  var conversions = Table()
   while reader.next() {
+    invariant has_true_captions(conversions)
+
     cells = trimmed(reader.row)
     if cells.all(cell => cell.is_empty()) { continue }  // A spreadsheet saves a blank row this way.
-    result.add(parse_row(cells, header.size)) catch e {
+    conversions.add(parse_row(cells, header.size)) catch e {
       message = match e {
         CellError(error) => cell_message(error)
         RowError(error) => row_message(error)
@@ -42,12 +53,20 @@ fn read_rows(text: Str) -> Table {
     }
   }
 
-  result
+  conversions
 }
 
 fn trimmed(cells: [Text]) -> List<Text> { cells.map(cell => Text(unicode.trim(cell))) }
 
 fn parse_row(cells: [Text], column_count: Int) -> Conversion {
+  claim if succeeds {
+    cells is [label, unit, multiply_by, to_label, to_unit, ..]
+      and result.source == Quantity(label, unit)
+      and value.billionths(multiply_by) == result.factor.units
+      and result.target == Quantity(to_label, to_unit)
+      and result.caption == Caption { label: to_label, unit: to_unit }
+  }
+
   // A decimal comma would shift the cells that follow it.
   if cells.size != column_count { fail CellError.wrong_cell_count }
   [label, unit, multiply_by, to_label, to_unit, ..] = cells else panic("a row fills the header")

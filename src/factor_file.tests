@@ -52,3 +52,15 @@ test "ppb of nitrogen can't pass for ppb of the ion" {
   expect refusal("{header}NO3,gpg,17.1,NO3,mg/L\nNO3-N,gpg,17.1,NO3,mg/L")
     == "3: beside an earlier row's, this factor would confuse NO3 with NO3-N"
 }
+
+test "each way that rows can go wrong has its own message" {
+  expect refusal("{header}nitrate,ppm,1,NO3,ppm")
+    == "2: a nitrate label has to give its basis: write NO3 or NO3-N"
+  expect refusal("{header}NO3-N,ppm,1,N,ppm")
+    == "2: nitrate can only be converted to and from nitrate"
+  expect refusal("{header}pH,,2,pH,")
+    == "2: the factor from a label and unit to themselves has to be 1"
+  expect refusal("{header}pH,,1,pH,\nPH,,1,pH,") == "3: an earlier row has the same label and unit"
+  expect refusal("{header}KH,ppm,1,KH,ppm\nKH,dKH,1,KH,dKH")
+    == "3: an earlier row gives this test another to_label or to_unit"
+}
