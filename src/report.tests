@@ -28,6 +28,24 @@ test "an unconverted reading appears only as it was written" {
   expect rows(" pH 7")[1] == "1,,,,,,,,,no_heading,pH 7"
 }
 
+test "each problem is explained in its own words" {
+  cases = [
+    (" 2027-01-03", "expected a date"),
+    ("2027-01-03 Reef", "this heading has no indented readings"),
+    (" pH 7", "this reading isn't under a valid date"),
+    (" Ca 400 ppm", "the table has no factor"),
+    (" <5 ppm", "expected a label"),
+    (" NO3 ND", "expected a value"),
+    (" NO3 5 ppm N", "expected only a unit"),
+    (" NO3 9000000001 ppm", "expected a number"),
+    (" NO3 <0 ppm", "a detection limit"),
+    (" NO3 10-5 ppm", "a range has to go"),
+  ]
+  (line, start) = each(cases)
+  records = diary.convert(line, factor_file.parse(sample_factors))
+  expect records[0].outcome is :reported(problem) and explain(problem).starts_with(start)
+}
+
 test "a tank's name can't break a row, or run as a formula" {
   expect rows("2027-01-03 Ann's \"big\" one, left\n pH 7")[1]
     == `2,2027-01-03,"Ann's ""big"" one, left",pH,exact,7,,,,,pH 7`
