@@ -5,14 +5,14 @@
   bare `nitrate` is unclear. Someone who writes `NO3` for a kit that counts nitrogen gets numbers
   that are 4.4 times too low, and no program could tell.
 - **Should a nitrate row in an unknown unit be refused?** Its factor can't be checked, unless another
-  row has the same unit. It's trusted, since the spec lets kits use any unit. That includes a unit
+  row can be compared with it. It's trusted, since the spec lets kits use any unit. That includes a unit
   that names a basis, so `NO3,mg-N/L,1,NO3,mg/L` is accepted, though it's wrong.
 - **Should temperatures convert between °F and °C?** The spec speaks only of factors, and that needs
   an offset too. So they don't: keep temperature in one scale, and the other is reported.
 
 ## Rules that must always hold
 1. Nitrate and nitrate-as-nitrogen are never confused: a reading is converted only by the factor for
-   its own label and unit.
+   its own label and unit, and a table is refused if its factors can be seen to confuse them.
 2. A nitrate reading whose basis is unclear is reported with its line number, and never converted.
 3. A reading below the detection limit stays an upper bound, and never becomes zero.
 4. A range keeps both of its ends, and never becomes one number.

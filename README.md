@@ -20,20 +20,47 @@ That writes the same as [example/diary.csv](example/diary.csv), and reports line
 | 3 | The output couldn't be written. |
 
 ## What's proved
-These hold for every table and reading, once their text has been parsed.
-- A reading is converted only by the row for its own label and unit, by exact multiplication.
-- A reading whose label is classed as unclear nitrate is never converted.
+These hold for every diary and table, on a run that doesn't crash or run out of memory.
+
+**Reading a line,** once it has been split into words:
+- A number is read exactly, and is accepted just when FORMAT.md allows it. So is a factor, except
+  that 0 is refused.
+- A value that's accepted has the shape that it was written in: a bound, a range or one number.
+- No word before a comment is skipped. Each goes into the label, the value, the unit or the basis.
+- Once its case and spacing are evened out, a label is the ion or nitrogen just when FORMAT.md says
+  so. Any other with `nitrat` or `NO3` in it is unclear. No label can overrule an `as N` or an
+  `as NO3` that follows the unit.
+
+**Converting:**
+- A reading is converted only by the row for its own label and unit, by exact multiplication. One
+  that has such a row and a valid heading is always converted, and unclear nitrate never is.
 - A below-detection reading stays an upper bound above zero, and a range keeps two different ends.
-  Neither fills the output row's `value`, and an unconverted reading fills none of its numbers.
 - Readings with one label, and all nitrate readings, come out under one label and in one unit.
-- In mg/L and ppm, a number given as nitrogen comes out at least three times as large as the same
-  number given as the ion. The table's rows are checked as they're read, to make sure of this.
-- Each line that's classed as a reading gets one record, under the nearest heading above it.
+- In any one unit of weight, a number given as nitrogen comes out at least three times as large as
+  the same number given as the ion. Between the units that FORMAT.md lists, every nitrate factor is
+  within 15% of the true one. The table's rows are checked as they're read, to make sure of both.
+
+**Writing:**
+- Each line that's classed as a reading gets one row, in order, under the nearest heading above it.
+  The row has that line's conversion, or else its problem and no numbers. A heading that can't be
+  read gets a row too, and only blank lines and comments are ignored.
+- Standard output reads back as CSV, with the header and just those rows, whatever their cells hold.
+  Numbers are printed exactly, and a bound or a range never fills `value`.
+- Unless the output is lost, each row with a problem also gets a message, and the exit code is 1 if
+  there are any and 0 if not. If a file or the table can't be used, no CSV is printed.
 
 ## What's only tested
-Parsing the diary and the table, which includes classing lines and labels; passing a reading from
-one step to the next; printing numbers and CSV; and the messages and exit codes. The whole command
-is compared with a model on generated diaries, and the built program is run on a diary of 300,000
-lines.
+- Reading the options and the files, splitting them into lines, cells and words, and evening out a
+  label's case and spacing.
+- Telling a heading from a reading by its indent, reading its date and tank, and reporting one that
+  has no readings.
+- That every well-formed reading is parsed, and that a sound table is accepted with all of its rows.
+- Comparing the rows of a table in unknown units, beyond the threefold rule above.
+- The words of each message, including its line number, and exit codes 2 and 3. So are the columns'
+  names, the problem codes other than `unclear_basis`, and the `'` before a formula.
 
-Nothing can check that your labels are true to your kits, or that your other factors are right.
+The whole command is compared with a model on generated tables and diaries, and the built program is
+run on a diary of 300,000 lines.
+
+Nothing can check that your labels are true to your kits, or that your other factors are right. That
+includes a nitrate factor in an unknown unit, if no other row can be compared with it.
