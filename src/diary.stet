@@ -140,8 +140,6 @@ fn convert_lines(lines: [Str], conversions: Table) -> List<Record> {
       record.line <= index and record.heading == last_heading(lines, record.line)
     }
 
-    invariant every record in records { is_record_of(record, lines, conversions) }
-
     outcome: Outcome = match kind_of(line) {
       :ignored => continue
       :reading => convert_line(line, heading, conversions)

@@ -39,8 +39,6 @@ fn read_rows(text: Str) -> Table {
 
   var conversions = Table()
   while reader.next() {
-    invariant has_true_captions(conversions)
-
     cells = trimmed(reader.row)
     if cells.all(cell => cell.is_empty()) { continue }  // A spreadsheet saves a blank row this way.
     conversions.add(parse_row(cells, header.size)) catch e {

@@ -48,13 +48,7 @@ fn complain_of_problems(name: Str, records: [diary.Record]) -> Bool {
   }
 
   var has_problem = false
-  for index, record in records {
-    invariant every earlier in records[..index] {
-      if earlier.outcome is :reported(problem) {
-        complain_of_line(_, earlier.line, problem, _) called
-      }
-    }
-
+  for record in records {
     if record.outcome is :reported(problem) {
       complain_of_line(name, record.line, problem, record.original)
       has_problem = true

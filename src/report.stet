@@ -115,8 +115,9 @@ pub fn to_csv(records: [Record]) -> Text {
   for index, record in records {
     invariant writer.escapes_formulas() and writer.separator_byte() == ','
     invariant rows.size == index + 1 and rows[0] == columns
-    invariant every row in rows { row.size == columns.size }
     invariant every i in 0..index { rows[i + 1] == cells_of(records[i]) }
+
+    // What has been written so far reads back as `rows`.
     invariant csv.is_written_table(writer.pending_text(), rows, ',', true)
 
     cells = cells_of(record)

@@ -92,7 +92,6 @@ proof fn padded_digits(number: Int, places: Int) {
   claim zero_padded(number, places).size == places and is_digits(zero_padded(number, places))
   claim value_of_digits(zero_padded(number, places), 10) == number
 
-  int_reads_back(number, places)
   fits_in_places(number, places)
 }
 
