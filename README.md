@@ -23,8 +23,7 @@ That writes the same as [example/diary.csv](example/diary.csv), and reports line
 These hold for every diary and table, on a run that doesn't crash or run out of memory.
 
 **Reading a line,** once it has been split into words:
-- A number is read exactly, and is accepted just when FORMAT.md allows it. So is a factor, except
-  that 0 is refused.
+- A number is read exactly, and only if FORMAT.md allows it. So is a factor in the table.
 - A value that's accepted has the shape that it was written in: a bound, a range or one number.
 - No word before a comment is skipped. Each goes into the label, the value, the unit or the basis.
 - Once its case and spacing are evened out, a label is the ion or nitrogen just when FORMAT.md says
