@@ -64,3 +64,14 @@ test "each way that rows can go wrong has its own message" {
   expect refusal("{header}KH,ppm,1,KH,ppm\nKH,dKH,1,KH,dKH")
     == "3: an earlier row gives this test another to_label or to_unit"
 }
+
+test "mg-N/L is never taken for a weight of the ion" {
+  row = each(
+    "NO3,mg-N/L,1,NO3,mg/L",
+    "NO3-N,mg-N/L,1,NO3,mg/L",
+    "NO3-N,mg-N/L,4.427,NO3,mg-N/L",
+    "NO3,ppm,1,NO3-N,mg-N/L",
+    "NO3-N,mg-NO3/L,4.427,NO3,mg/L",
+  )
+  expect refusal("{header}{row}").starts_with("2: ")
+}
