@@ -101,6 +101,53 @@ test "between known units the true factor is accepted, and not one that's off by
   expect table_of([row(source, factor_near(exact * each(4.427, 0.2259)), target)]) fails
 }
 
+// The ways that a unit can name a basis, where @ is the basis.
+table Marking    | before_slash: Str | at_end: Str {
+  hyphen         | "-@"              | ""
+  joined         | "@"               | ""
+  bracketed      | "(@)"             | ""
+  hyphen_last    | ""                | "-@"
+  joined_last    | ""                | "@"
+  bracketed_last | ""                | "(@)"
+  worded_last    | ""                | "_as_@"
+}
+
+table Mark          | spelled: Str       | label: Str {
+  symbol            | "N"                | "NO3-N"
+  element           | "nitrogen"         | "NO3-N"
+  formula_n         | "NO₃-N"            | "NO3-N"
+  nitrogen_in_words | "nitrate-nitrogen" | "NO3-N"
+  formula           | "NO3"              | "NO3"
+  ion_in_words      | "nitrate"          | "NO3"
+}
+
+fn marked(unit: Unit, marking: Marking, mark: Mark) -> Text {
+  (amount, per) = unit.spelled.cut('/')
+  slash = per.map(volume => "/{volume}") else ""
+  "{amount}{marking.before_slash}{slash}{marking.at_end}".replace("@", mark.spelled)
+}
+
+test "a unit that names a basis is held to it, on either side of a row" {
+  (unit, mark) = (each(Unit.all), each(Mark.all))
+  spelled = marked(unit, each(Marking.all), mark)
+  for label in ["NO3", "NO3-N"] {
+    for other in ["NO3", "NO3-N"] {
+      exact = moles_in_one(mark.label, unit) / moles_in_one(other, :ppm)
+      for error in [1.0, 4.427, 0.2259] {
+        is_sound = label == mark.label and error == 1.0
+        from_it = row("{label},{spelled}", factor_near(exact * error), "{other},mg/L")
+        to_it = row("{other},mg/L", factor_near(error / exact), "{label},{spelled}")
+        expect (is_accepted(from_it), is_accepted(to_it)) == (is_sound, is_sound)
+      }
+    }
+  }
+}
+
+fn is_accepted(conversion: Conversion) -> Bool {
+  _ = table_of([conversion]) catch _ { return false }
+  true
+}
+
 test "beside an unknown unit, nitrate rows are checked against each other" {
   wrong = each(
     [row("NO3,gpg", 17.118, "NO3,mg/L"), row("NO3-N,gpg", 17.118, "NO3,mg/L")],
