@@ -44,6 +44,11 @@ up to 9 decimals. `ND` gives no limit to keep, so it's reported: write `<` and t
 `as nitrogen` and `as NO3-N` mean `as N`, and `as` may repeat the basis that a label already has. An
 unclear reading is reported and left unconverted, whatever the table says.
 
+A unit may repeat its label's basis, as in `NO3-N 5 mg-N/L`. If it names the other, as in
+`NO3 5 mg-N/L`, the reading is unclear. A unit names nitrogen if it has `nitrogen` in it, or an `N`
+with no vowel beside it that isn't the nano of `ng`, `nmol` or `nM`. Otherwise it names the ion if it
+has `NO3` or `nitrate` in it.
+
 # The table of factors
 The table is a CSV file with these five columns first. Any more, such as a note, are ignored.
 
@@ -59,7 +64,8 @@ nitrate basis. Any other test is yours to name, with a row for each spelling, su
 The whole table is refused if:
 - two rows have the same label and unit, or give one test different `to_label`s or `to_unit`s. The
   two kinds of nitrate are one test, and you choose which basis it comes out on.
-- a nitrate label is unclear, or a row converts between nitrate and something else.
+- a nitrate label is unclear, or its unit names the other basis.
+- a row converts between nitrate and something else.
 - a factor isn't a number as the diary has them, isn't above 0, or isn't 1 where the label and unit
   stay the same.
 - a nitrate factor would confuse the two kinds, as below.
@@ -79,6 +85,9 @@ mg/L, it's 0.004 to 0.005. These units are known, and `u` may stand for `µ`:
 | A millionth | ppb, µg/L | µmol/L, µmol/kg, µM |
 | A thousandth | ppm, mg/L, mg/kg | mmol/L, mM, meq/L |
 | One | g/L | mol/L |
+
+A unit that names a basis needs its own row, but is checked without the basis, so `mg-N/L`, `mgN/L`
+and `mg/L(N)` are checked as `mg/L`.
 
 Any other unit, or none, is taken for a weight unless it has `mol` in it. Its size is unknown, so it
 can only be compared with itself. Where that leaves a row unchecked, it's compared with each row

@@ -5,8 +5,7 @@
   bare `nitrate` is unclear. Someone who writes `NO3` for a kit that counts nitrogen gets numbers
   that are 4.4 times too low, and no program could tell.
 - **Should a nitrate row in an unknown unit be refused?** Its factor can't be checked, unless another
-  row can be compared with it. It's trusted, since the spec lets kits use any unit. That includes a unit
-  that names a basis, so `NO3,mg-N/L,1,NO3,mg/L` is accepted, though it's wrong.
+  row can be compared with it. It's trusted, since the spec lets kits use any unit.
 - **Should temperatures convert between °F and °C?** The spec speaks only of factors, and that needs
   an offset too. So they don't: keep temperature in one scale, and the other is reported.
 

@@ -28,7 +28,7 @@ These hold for every diary and table, on a run that doesn't crash or run out of 
 - No word before a comment is skipped. Each goes into the label, the value, the unit or the basis.
 - Once its case and spacing are evened out, a label is the ion or nitrogen just when FORMAT.md says
   so. Any other with `nitrat` or `NO3` in it is unclear. No label can overrule an `as N` or an
-  `as NO3` that follows the unit.
+  `as NO3` that follows the unit. A label is unclear too if its unit is found to name the other basis.
 
 **Converting:**
 - A reading is converted only by the row for its own label and unit, by exact multiplication. One
@@ -51,6 +51,7 @@ These hold for every diary and table, on a run that doesn't crash or run out of 
 ## What's only tested
 - Reading the options and the files, splitting them into lines, cells and words, and evening out a
   label's case and spacing.
+- Finding a basis in a unit, such as `mg-N/L`, and which unit is left without it.
 - Telling a heading from a reading by its indent, reading its date and tank, and reporting one that
   has no readings.
 - That every well-formed reading is parsed, and that a sound table is accepted with all of its rows.

@@ -93,7 +93,8 @@ table cell_message(error: CellError) -> Text {
 
 fn row_message(error: RowError) -> Text {
   match error {
-    :unclear_label => "a nitrate label has to give its basis: write NO3 or NO3-N"
+    :unclear_label =>
+      "a nitrate label has to give its basis, NO3 or NO3-N, and its unit can't name the other"
     :changes_test => "nitrate can only be converted to and from nitrate"
     :changes_itself => "the factor from a label and unit to themselves has to be 1"
     :repeated => "an earlier row has the same label and unit"

@@ -55,7 +55,7 @@ test "ppb of nitrogen can't pass for ppb of the ion" {
 
 test "each way that rows can go wrong has its own message" {
   expect refusal("{header}nitrate,ppm,1,NO3,ppm")
-    == "2: a nitrate label has to give its basis: write NO3 or NO3-N"
+    == "2: a nitrate label has to give its basis, NO3 or NO3-N, and its unit can't name the other"
   expect refusal("{header}NO3-N,ppm,1,N,ppm")
     == "2: nitrate can only be converted to and from nitrate"
   expect refusal("{header}pH,,2,pH,")

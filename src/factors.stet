@@ -115,7 +115,7 @@ pub proof fn nitrogen_never_passes_for_ion(factors: Table, ion: Reading, nitroge
   require factors.has_factor(ion.quantity), factors.has_factor(nitrogen.quantity)
   require ion.quantity.label == :nitrate(:ion), nitrogen.quantity.label == :nitrate(:nitrogen)
   require ion.value == nitrogen.value
-  require is_same_weight(ion.quantity.unit, nitrogen.quantity.unit)
+  require is_same_weight(ion.quantity.bare_unit, nitrogen.quantity.bare_unit)
 
   claim top(factors.convert(nitrogen).value) >= 3 * top(factors.convert(ion).value)
 
@@ -146,7 +146,7 @@ pub proof fn nitrate_is_conserved(factors: Table, row: Conversion, before: Int, 
 spec fn nitrate_in_one(quantity: Quantity) -> Int? {
   :nitrate(basis) = quantity.label else return none
   microgram = if basis == :ion { 14 } else { 62 }
-  match quantity.unit {
+  match quantity.bare_unit {
     "ppb" | "μg/l" | "ug/l" => microgram
     "ppm" | "mg/l" | "mg/kg" => 1000 * microgram
     "g/l" => 1_000_000 * microgram

@@ -29,8 +29,8 @@ test "the same number converts differently under each label" {
 }
 
 test "a reading isn't converted by a row that's only nearly its own" {
-  expect converted("nitrate 10 ppm") fails Unconverted.unclear_basis
-  expect converted(each("NO3 10", "NO3 10 mg-N/L", "NO2 10 ppm")) fails Unconverted.no_factor
+  expect converted(each("nitrate 10 ppm", "NO3 10 mg-N/L")) fails Unconverted.unclear_basis
+  expect converted(each("NO3 10", "NO3-N 10 mg-N/L", "NO2 10 ppm")) fails Unconverted.no_factor
 }
 
 test "a table can't give unclear nitrate a basis" {

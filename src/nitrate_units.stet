@@ -47,7 +47,7 @@ fn counts_moles(unit: Str) -> Bool { unit.contains("mol") or unit is "mm" | "μm
 
 fn measure_of(quantity: Quantity) -> Measure? {
   :nitrate(basis) = quantity.label else return none
-  if counts_moles(quantity.unit) { return :moles }
+  if counts_moles(quantity.bare_unit) { return :moles }
   match basis {
     :ion => :ion_weight
     :nitrogen => :nitrogen_weight
@@ -57,10 +57,10 @@ fn measure_of(quantity: Quantity) -> Measure? {
 // Returns none unless both are nitrate, and their units are both known or are the same.
 pub fn plausible_factors(from: Quantity, to: Quantity) -> FactorRange? {
   (low, high) = plausible_thousandths(try measure_of(from), try measure_of(to))
-  millionths = if from.unit == to.unit {
+  millionths = if from.bare_unit == to.bare_unit {
     1_000_000
   } else {
-    millionths_between(try prefix_of(from.unit), try prefix_of(to.unit))
+    millionths_between(try prefix_of(from.bare_unit), try prefix_of(to.bare_unit))
   }
 
   FactorRange { low: NinePlaces.units(low * millionths), high: NinePlaces.units(high * millionths) }

@@ -1,27 +1,39 @@
 // What a number counts, and in which unit. This is where the two kinds of nitrate are told apart.
 import unicode
+import ./unit_basis
 
 pub type Basis = ion | nitrogen
 pub type Label = nitrate(Basis) | unclear_nitrate | other(Text)
 
 // Its texts are normalized, so two spellings of one quantity are equal. The unit may be empty.
-pub data Quantity { label: Label, unit: Text }
+pub data Quantity {
+  label: Label,
+  unit: Text,
+  bare_unit: Text,  // without any basis that it names, so mg/l for mg-n/l
+}
 
 pub fn Quantity.new(label: Str, unit: Str) -> Quantity {
-  claim is_class_of(result.label, normalize(label)) and result.unit == normalize(unit)
+  claim is_quantity_of(result, normalize(label), normalize(unit))
 
-  Quantity { label: classify(normalize(label)), unit: normalize(unit) }
+  in_unit(classify(normalize(label)), normalize(unit))
 }
 
 // For a basis that comes after the unit, as in "nitrate 5 ppm as N".
 pub fn Quantity.with_basis(label: Str, basis: Str, unit: Str) -> Quantity {
-  claim is_class_of(result.label, name_as(label, basis)) and result.unit == normalize(unit)
+  claim is_quantity_of(result, name_as(label, basis), normalize(unit))
 
   // Whatever the label says, it can't overrule that basis.
   claim if result.label == :nitrate(:ion) { normalize(basis) == "no3" }
   claim if result.label == :nitrate(:nitrogen) { normalize(basis) is "n" | "nitrogen" | "no3-n" }
 
-  Quantity { label: classify(name_as(label, basis)), unit: normalize(unit) }
+  in_unit(classify(name_as(label, basis)), normalize(unit))
+}
+
+// "NO3" in mg-N/L says both things at once.
+fn in_unit(label: Label, unit: Str) -> Quantity {
+  (bare_unit, basis) = unit_basis.split(unit)
+  is_disputed = label is :nitrate(stated) and basis is some(named) and named != stated
+  Quantity { label: if is_disputed { :unclear_nitrate } else { label }, unit, bare_unit }
 }
 
 fn name_as(label: Str, basis: Str) -> Text { normalize(label) + " as " + normalize(basis) }
@@ -62,6 +74,18 @@ fn classify(label: Str) -> Label {
   if stated_basis(label) is some(basis) { return :nitrate(basis) }
   if label.contains("nitrat") or label.contains("no3") { return :unclear_nitrate }
   :other(label)
+}
+
+// The label decides, unless the unit names the other basis.
+spec fn is_quantity_of(quantity: Quantity, label: Str, unit: Str) -> Bool {
+  (bare_unit, named) = unit_basis.split(unit)
+  spec is_disputed =
+    (is_ion_label(label) and named == :nitrogen) or (is_nitrogen_label(label) and named == :ion)
+  quantity.unit == unit and quantity.bare_unit == bare_unit and match quantity.label {
+    :nitrate(_) => is_class_of(quantity.label, label) and not is_disputed
+    :unclear_nitrate => is_class_of(quantity.label, label) or is_disputed
+    :other(_) => is_class_of(quantity.label, label)
+  }
 }
 
 // Whatever mentions nitrate is never taken for another test, whose factors aren't checked.

@@ -21,6 +21,13 @@ test "a basis that's missing, unknown or contradicted is unclear" {
   expect parse(line).quantity.label == :unclear_nitrate
 }
 
+test "a unit can't name the other basis" {
+  line = each("NO3 5 mg-N/L", "NO3-N 5 mgNO3/L", "nitrate 5 ppm-N as NO3", "nitrate 5 mg-N/L")
+  expect parse(line).quantity.label == :unclear_nitrate
+  expect parse(each("NO3-N 5 mg-N/L", "NO3 5 mg-N/L as N")).quantity.label == :nitrate(:nitrogen)
+  expect parse("NO2 5 mg-N/L").quantity.label == :other("no2")
+}
+
 test "words after the unit are never ignored" {
   line = each("NO3 5 ppm N", "NO3 5 ppm (as N)", "NO3 5 ppm - 10 ppm", "NO3 5 ppm or less")
   expect parse(line) fails ReadingError.extra_words
