@@ -52,3 +52,11 @@ test "a heading with no readings is reported" {
 }
 
 test "an empty diary has no records" { expect summary(each("", "\n \n# nothing yet")).is_empty() }
+
+test "a soft line break doesn't hide a reading or a heading" {
+  expect summary("2027-01-03 Reef\n pH 7 # fine\u{2028} NO3 80 ppm")
+    == ["2 Reef: pH", "3 Reef: NO3"]
+  expect summary("2027-01-03 Reef\u{b} NO3 80 ppm\n pH 7") == ["2 Reef: NO3", "3 Reef: pH"]
+  expect summary("2027-01-03 Reef\n pH 7\n# outside\u{2028}2027-01-04 Pond\n NO3 5 ppm")
+    == ["2 Reef: pH", "5 Pond: NO3"]
+}
