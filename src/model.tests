@@ -127,10 +127,16 @@ table Layout    | indent: Str | before_unit: Str | comment: Str | line_above: St
   under_comment | "  "        | " "              | ""           | "# NO3 5 ppm"
 }
 
+// All that Unicode counts as the end of a line.
 table LineEnding | characters: Str {
   lf             | "\n"
   crlf           | "\r\n"
   cr             | "\r"
+  vertical_tab   | "\u{b}"
+  form_feed      | "\u{c}"
+  next_line      | "\u{85}"
+  line           | "\u{2028}"
+  paragraph      | "\u{2029}"
 }
 
 type Tank = reef | pond
