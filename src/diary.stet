@@ -88,11 +88,16 @@ pub fn convert(text: Str, conversions: Table) -> List<Record> {
   convert_lines(with_line_feeds(text).lines(), conversions)
 }
 
-// With only CR between its lines, a whole diary would pass for one comment.
+// Unicode's line endings, besides LF and CR. Note apps and word processors write some of them.
+const rare_line_endings: List<Text> = ["\u{b}", "\u{c}", "\u{85}", "\u{2028}", "\u{2029}"]
+
+// If a line's ending were missed, the next line could pass for part of a comment or a tank's name.
 fn with_line_feeds(text: Str) -> Text {
   claim not result.has('\r')
 
-  text.replace("\r\n", "\n").replace("\r", "\n")
+  var plain = text.replace("\r\n", "\n")
+  for ending in rare_line_endings { plain = plain.replace(ending, "\n") }
+  plain.replace("\r", "\n")
 }
 
 // The heading in force after the first `count` lines. It's none if the last one couldn't be read.
