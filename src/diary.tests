@@ -60,3 +60,8 @@ test "a soft line break doesn't hide a reading or a heading" {
   expect summary("2027-01-03 Reef\n pH 7\n# outside\u{2028}2027-01-04 Pond\n NO3 5 ppm")
     == ["2 Reef: pH", "5 Pond: NO3"]
 }
+
+test "diaries with byte-order marks can be joined" {
+  expect summary("\u{feff}2027-01-03 Reef\n pH 8\n\u{feff}2027-01-04 Pond\n pH 7")
+    == ["2 Reef: pH", "4 Pond: pH"]
+}

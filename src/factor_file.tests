@@ -75,3 +75,7 @@ test "mg-N/L is never taken for a weight of the ion" {
   )
   expect refusal("{header}{row}").starts_with("2: ")
 }
+
+test "a table's lines may end in CR" {
+  expect parse(sample.replace("\n", "\r")).rows == parse(sample).rows
+}
