@@ -66,7 +66,7 @@ type Permille = Int where -40 <= it <= 40
 
 // A nitrate factor is the true one, off by `error`. Any other is `factor`.
 data Choice { source: Source, error: Permille, factor: Number }
-data Factors { target: Target, missing: Source?, choices: List<Choice> }
+data Factors { target: Target, missing: Source?, choices: List<Choice>, has_mark: Bool }
 data FactorRow { source: Source, written: Text, billionths: Int, label: Text, unit: Text }
 
 // The chosen rows come first, in the order that they were chosen.
@@ -141,7 +141,9 @@ table LineEnding | characters: Str {
 
 type Tank = reef | pond
 data Jotting { kit: Kit, shape: Shape, low: Number, high: Number, layout: Layout }
-data Entry { tank: Tank, has_real_date: Bool, jottings: List<Jotting> }
+
+// An entry has a byte-order mark if it began one of several files that were joined.
+data Entry { tank: Tank, has_mark: Bool, has_real_date: Bool, jottings: List<Jotting> }
 pub data Plan { factors: Factors, entries: List<Entry>, line_ending: LineEnding }
 
 // Returns the value as the diary has it, and as the columns value, low and high should.
@@ -175,8 +177,14 @@ pub fn Model.new(plan: Plan) -> Model {
   }
 
   for entry in plan.entries { model.add_entry(entry, rows) }
+  model.factors =
+    mark_if(plan.factors.has_mark) + model.factors.replace("\n", plan.line_ending.characters)
   model.diary = model.lines.join(plan.line_ending.characters)
   model
+}
+
+fn mark_if(has_mark: Bool) -> Text {
+  if has_mark { "\u{feff}" } else { "" }
 }
 
 fn Model.add_problem(edit self, place: Str, problem: Str, original: Str) {
@@ -187,7 +195,7 @@ fn Model.add_problem(edit self, place: Str, problem: Str, original: Str) {
 fn Model.add_entry(edit self, entry: Entry, rows: [FactorRow]) {
   heading = "{if entry.has_real_date { "2027-02-28" } else { "2027-02-29" }} {entry.tank}"
   place = if entry.has_real_date { "2027-02-28,{entry.tank}" } else { "," }
-  @lines.push(heading)
+  @lines.push(mark_if(entry.has_mark) + heading)
   if not entry.has_real_date {
     @add_problem(place, "bad_heading", heading)
   } else if entry.jottings.is_empty() {
