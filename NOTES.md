@@ -20,8 +20,9 @@
 
 ## Other rules
 FORMAT.md gives the rules for the diary, the table and the output. Beyond those:
-- Lines may end in LF, CR LF or CR, or in Unicode's other line endings: VT, FF, NEL, LS and PS. Each
-  counts toward line numbers. A byte-order mark is ignored. The output has LF, and no mark.
+- In both files, lines may end in LF, CR LF or CR, or in Unicode's other line endings: VT, FF, NEL, LS
+  and PS. Each counts toward line numbers. A byte-order mark is ignored wherever it is, so diaries can
+  be joined. The output has LF, and no mark.
 - Runs of spaces in a tank's name become one space. Its case is kept.
 - A line with several problems is reported once, and its own problem comes before a missing heading.
 - Both files are held in memory, and have no size limit.

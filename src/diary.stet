@@ -2,6 +2,7 @@
 import time
 import unicode
 import ./factors { Converted, Table, Unconverted }
+import ./plain_text
 import ./reading { ReadingError }
 import ./value { ValueError }
 
@@ -83,21 +84,9 @@ fn starts_with_reading(lines: [Str]) -> Bool {
 // Returns a record for each reading, and for each heading that has a problem, in the diary's order.
 pub fn convert(text: Str, conversions: Table) -> List<Record> {
   // This passes the claims of `convert_lines` on to the command.
-  claim result == convert_lines(with_line_feeds(text).lines(), conversions)
+  claim result == convert_lines(plain_text.normalize(text).lines(), conversions)
 
-  convert_lines(with_line_feeds(text).lines(), conversions)
-}
-
-// Unicode's line endings, besides LF and CR. Note apps and word processors write some of them.
-const rare_line_endings: List<Text> = ["\u{b}", "\u{c}", "\u{85}", "\u{2028}", "\u{2029}"]
-
-// If a line's ending were missed, the next line could pass for part of a comment or a tank's name.
-fn with_line_feeds(text: Str) -> Text {
-  claim not result.has('\r')
-
-  var plain = text.replace("\r\n", "\n")
-  for ending in rare_line_endings { plain = plain.replace(ending, "\n") }
-  plain.replace("\r", "\n")
+  convert_lines(plain_text.normalize(text).lines(), conversions)
 }
 
 // The heading in force after the first `count` lines. It's none if the last one couldn't be read.

@@ -2,6 +2,7 @@
 import csv
 import unicode
 import ./factors { Caption, Conversion, RowError, Table }
+import ./plain_text
 import ./quantity { Quantity }
 import ./value { Factor }
 
@@ -15,7 +16,7 @@ type CellError = wrong_cell_count | no_label | unit_has_spaces | bad_factor
 pub fn parse(text: Str) -> Table {
   claim if succeeds { has_true_captions(result) }
 
-  read_rows(text) catch csv.ParseError(e) {
+  read_rows(plain_text.normalize(text)) catch csv.ParseError(e) {
     fail TableError { line: e.line, message: "{e.kind.message()}" }
   }
 }
