@@ -79,3 +79,7 @@ test "mg-N/L is never taken for a weight of the ion" {
 test "a table's lines may end in CR" {
   expect parse(sample.replace("\n", "\r")).rows == parse(sample).rows
 }
+
+test "a decimal comma can't fill in for a note that was left out" {
+  expect refusal("{sample}alk,meq/L,2,8,alk,dKH").starts_with("21: ")
+}
