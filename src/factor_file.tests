@@ -83,3 +83,12 @@ test "a table's lines may end in CR" {
 test "a decimal comma can't fill in for a note that was left out" {
   expect refusal("{sample}alk,meq/L,2,8,alk,dKH").starts_with("21: ")
 }
+
+type Digits = Int where 0 <= it <= 999_999_999
+
+test "a factor with a comma is refused, whatever follows it" (before: Digits, after: Digits) {
+  (source, target) = each(("alk,meq/L", "KH,dKH"), ("pH,", "acidity,"), ("NO3-N,ppm", "NO3,ppm"))
+  factor = "{before}{each(",", ", ", ",0", ",000,")}{after}{each("", ".5")}"
+  heading = "{header.trim()}{",note".repeat(each(0..3))}"
+  expect parse("{heading}\n{source},{factor},{target}{",note".repeat(each(0..3))}") fails
+}
