@@ -62,6 +62,8 @@ reading that needs no change needs a row, with a factor of 1. One row covers all
 nitrate basis. Any other test is yours to name, with a row for each spelling, such as `KH as CaCO3`.
 
 The whole table is refused if:
+- a row has more or fewer cells than the header, or its `to_label` is a number. Both can come of a
+  comma in a factor. A row with no note still needs the comma before it.
 - two rows have the same label and unit, or give one test different `to_label`s or `to_unit`s. The
   two kinds of nitrate are one test, and you choose which basis it comes out on.
 - a nitrate label is unclear, or its unit names the other basis.

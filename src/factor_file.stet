@@ -10,7 +10,7 @@ pub data TableError { line: Int, message: Text }
 
 const columns: List<Text> = ["label", "unit", "multiply_by", "to_label", "to_unit"]
 
-type CellError = wrong_cell_count | no_label | unit_has_spaces | bad_factor
+type CellError = wrong_cell_count | no_label | number_for_label | unit_has_spaces | bad_factor
 
 // One bad row refuses the whole table, since nothing should be converted by a table in doubt.
 pub fn parse(text: Str) -> Table {
@@ -71,6 +71,9 @@ fn parse_row(cells: [Text], column_count: Int) -> Conversion {
   [label, unit, multiply_by, to_label, to_unit, ..] = cells else panic("a row fills the header")
   if label.is_empty() or to_label.is_empty() { fail CellError.no_label }
 
+  // If the row also leaves out its note, the count is right, and the decimals land here.
+  if to_label.bytes.all(byte => byte is '0'..='9' | '.') { fail CellError.number_for_label }
+
   // Otherwise "mg/L as N" could state a basis where the table's checks don't look for one.
   if unicode.words(unit).size > 1 or unicode.words(to_unit).size > 1 {
     fail CellError.unit_has_spaces
@@ -88,6 +91,7 @@ fn parse_row(cells: [Text], column_count: Int) -> Conversion {
 table cell_message(error: CellError) -> Text {
   :wrong_cell_count => "a row needs as many cells as the header"
   :no_label         => "a row needs a label and a to_label"
+  :number_for_label => "to_label is a number: write multiply_by with a point, and no comma"
   :unit_has_spaces  => "a unit is one word, and a basis such as \"as N\" goes in the label"
   :bad_factor       => "multiply_by has to be above 0 and up to 9 billion, in plain digits with at most 9 decimals"
 }

@@ -81,7 +81,7 @@ test "a table's lines may end in CR" {
 }
 
 test "a decimal comma can't fill in for a note that was left out" {
-  expect refusal("{sample}alk,meq/L,2,8,alk,dKH").starts_with("21: ")
+  expect refusal("{sample}alk,meq/L,2,8,alk,dKH").starts_with("21: to_label is a number")
 }
 
 type Digits = Int where 0 <= it <= 999_999_999
