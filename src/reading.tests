@@ -16,6 +16,11 @@ test "the basis may follow the label or the unit" {
   expect parse("KH 80 ppm as CaCO3").quantity == Quantity("KH as CaCO3", "ppm")
 }
 
+test "the basis may follow both the label and the unit" {
+  expect parse("nitrate as N 5 ppm as N").quantity == Quantity("NO3-N", "ppm")
+  expect parse("nitrate as NO3 5 ppm as NO3").quantity == Quantity("NO3", "ppm")
+}
+
 test "a basis that's missing, unknown or contradicted is unclear" {
   line = each("nitrate 5 ppm", "NO3 5 ppm as ?", "NO3-N 5 ppm as NO3", "nitrate as NO3 5 ppm as N")
   expect parse(line).quantity.label == :unclear_nitrate
