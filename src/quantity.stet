@@ -26,6 +26,12 @@ pub fn Quantity.with_basis(label: Str, basis: Str, unit: Str) -> Quantity {
   claim if result.label == :nitrate(:ion) { normalize(basis) == "no3" }
   claim if result.label == :nitrate(:nitrogen) { normalize(basis) is "n" | "nitrogen" | "no3-n" }
 
+  // To repeat the label's own basis changes nothing.
+  claim if (is_ion_label(normalize(label)) and normalize(basis) == "no3")
+      or (is_nitrogen_label(normalize(label)) and normalize(basis) is "n" | "nitrogen" | "no3-n") {
+    result == Quantity(label, unit)
+  }
+
   in_unit(classify(name_as(label, basis)), normalize(unit))
 }
 
