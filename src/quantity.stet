@@ -42,7 +42,12 @@ fn in_unit(label: Label, unit: Str) -> Quantity {
   Quantity { label: if is_disputed { :unclear_nitrate } else { label }, unit, bare_unit }
 }
 
-fn name_as(label: Str, basis: Str) -> Text { normalize(label) + " as " + normalize(basis) }
+// Adds the basis to the label, unless the label already has it.
+fn name_as(label: Str, basis: Str) -> Text {
+  (name, word) = (normalize(label), normalize(basis))
+  is_repeat = stated_basis(name) is some(stated) and basis_after_as("nitrate", word) == stated
+  if is_repeat { name } else { name + " as " + word }
+}
 
 // Nitrate is one test, whatever its basis.
 pub fn Label.is_same_test(self, other: Label) -> Bool {
@@ -69,6 +74,9 @@ table basis_after_as(name: Str, basis: Str) -> Basis? {
 }
 
 fn stated_basis(label: Str) -> Basis? {
+  claim (result == :ion) == is_ion_label(label)
+  claim (result == :nitrogen) == is_nitrogen_label(label)
+
   (name, after_as) = label.cut_text(" as ")
   if after_as is some(basis) { basis_after_as(name, basis) } else { basis_of_name(name) }
 }
