@@ -3,11 +3,20 @@
 ## Open questions
 - **Is a bare `NO3` clear enough?** It's taken as the whole ion, since that is the ion's formula. A
   bare `nitrate` is unclear. Someone who writes `NO3` for a kit that counts nitrogen gets numbers
-  that are 4.4 times too low, and no program could tell.
-- **Should a nitrate row in an unknown unit be refused?** Its factor can't be checked, unless another
-  row can be compared with it. It's trusted, since the spec lets kits use any unit.
+  that are 4.4 times too low, and no program could tell. Comments aren't read, so that includes
+  `NO3 5 ppm # as N`.
+- **Should a nitrate row in an unknown unit, or in none, be refused?** Its factor can't be checked,
+  unless another row can be compared with it. It's trusted, since the spec lets kits use any unit. So
+  `NO3-N,,1,NO3,mg/L` and `NO3-N,mg/dm3,1,NO3,mg/L` are accepted, though they're wrong. Also, `nM` and
+  `µeq/L` are taken for weights, so the right factor in `NO3-N,nM,1,NO3,nM` is refused: write `nmol/L`.
+  Refusing every unknown unit would settle both, and would shut out some kits.
+- **Should a line that can't be read end its entry?** It doesn't, so that one slip costs one reading.
+  But an indented `Mon 2027-01-04 Pond` is taken for a reading. It's reported, and the readings under
+  it are converted under the date and tank above. The same happens with no report if a heading is
+  commented out and its readings aren't.
 - **Should temperatures convert between °F and °C?** The spec speaks only of factors, and that needs
-  an offset too. So they don't: keep temperature in one scale, and the other is reported.
+  an offset too. So keep temperature in one scale. A row from one to the other isn't refused, and
+  gives wrong numbers.
 
 ## Rules that must always hold
 1. Nitrate and nitrate-as-nitrogen are never confused: a reading is converted only by the factor for

@@ -49,9 +49,10 @@ These hold for every diary and table, on a run that doesn't crash or run out of 
   there are any and 0 if not. If a file or the table can't be used, no CSV is printed.
 
 ## What's only tested
-- Reading the options and the files, splitting them into lines, cells and words, and evening out a
-  label's case and spacing.
-- Finding a basis in a unit, such as `mg-N/L`, and which unit is left without it.
+- Reading the options and the files, splitting them into lines, cells and words, and evening out the
+  case and spacing of a label or a unit.
+- Finding a basis in a unit such as `mg-N/L`, and taking it out. The rules on nitrate factors are
+  proved of the unit that's left.
 - Telling a heading from a reading by its indent, reading its date and tank, and reporting one that
   has no readings.
 - That every well-formed reading is parsed, and that a sound table is accepted with all of its rows.
@@ -63,4 +64,4 @@ The whole command is compared with a model on generated tables and diaries, and 
 run on a diary of 300,000 lines.
 
 Nothing can check that your labels are true to your kits, or that your other factors are right. That
-includes a nitrate factor in an unknown unit, if no other row can be compared with it.
+includes a nitrate factor in an unknown unit or in none, if no other row can be compared with it.
