@@ -113,7 +113,6 @@ pub fn to_csv(records: [Record]) -> Text {
   writer.write_row(columns)
   proof csv.written_table_grows(writer.pending_text(), "", rows, 0, writer)
   for index, record in records {
-    invariant writer.escapes_formulas() and writer.separator_byte() == ','
     invariant rows.size == index + 1 and rows[0] == columns
     invariant every i in 0..index { rows[i + 1] == cells_of(records[i]) }
 

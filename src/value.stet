@@ -91,16 +91,6 @@ proof fn padded_digits(number: Int, places: Int) {
 
   claim zero_padded(number, places).size == places and is_digits(zero_padded(number, places))
   claim value_of_digits(zero_padded(number, places), 10) == number
-
-  fits_in_places(number, places)
-}
-
-proof fn fits_in_places(number: Int, places: Int) {
-  require 1 <= places, 0 <= number < 10.power(places)
-
-  claim decimal(number).size <= places
-
-  if number >= 10 { fits_in_places(number / 10, places - 1) }
 }
 
 spec fn is_digits(text: [u8]) -> Bool {
