@@ -75,3 +75,38 @@ test "the command matches the model" (plan: Plan) with scenarios {
     expect ran.exit_code == if expected.reported_lines.is_empty() { 0 } else { 1 }
   })
 }
+
+fn run_by_table(rows: Str, diary: Str) -> CommandResult {
+  write_file("f.csv", "label,unit,multiply_by,to_label,to_unit\n{rows}\n")
+  run_command("--factors f.csv", input: diary)
+}
+
+fn is_refusal(ran: CommandResult, start: Str) -> Bool {
+  ran.exit_code == 2 and ran.stdout == "" and ran.stderr.starts_with("tankcsv: {start}")
+}
+
+test "nitrogen isn't turned into the ion by a factor that nothing checks" with scenarios {
+  (rows, reading, line) = each(
+    ("NO3,ppm,1,NO3,mg/L\nNO3-N,,1,NO3,mg/L", "NO3-N 10", 3),
+    ("NO3-N,mg/dm3,1,NO3,mg/L", "NO3-N 10 mg/dm3", 2),
+    ("NO3-N,ppm,1,NO3,", "NO3-N 10 ppm", 2),
+    ("NO3-N,ppm,1,NO3,mg/dm3\nNO3-N,mg/L,1,NO3,mg/dm3", "NO3-N 10 ppm", 2),
+  )
+  with_tool(() => {
+    expect is_refusal(run_by_table(rows, "2027-01-03 Reef\n  {reading}\n"), "f.csv:{line}: ")
+  })
+}
+
+test "a row in unknown units may come before its companion" with scenarios {
+  rows = "NO3-N,,4.427,NO3,mg/L\nNO3,gpg,17.1,NO3,mg/L\nNO3,,1,NO3,mg/L\ntemp,F,1,temp,°F"
+  diary = "2027-01-03 Reef\n  NO3-N 10\n  NO3-N <0.5\n  NO3 1-2 gpg\n  temp 78F\n"
+  output = """
+    2,2027-01-03,Reef,NO3,exact,44.27,,,mg/L,,NO3-N 10
+    3,2027-01-03,Reef,NO3,below,,,2.2135,mg/L,,NO3-N <0.5
+    4,2027-01-03,Reef,NO3,range,,17.1,34.2,mg/L,,NO3 1-2 gpg
+    5,2027-01-03,Reef,temp,exact,78,,,°F,,temp 78F
+    """
+  with_tool(() => {
+    expect run_by_table(rows, diary) == CommandResult { stdout: "{header}{output}\n" }
+  })
+}
