@@ -15,6 +15,7 @@ type CellError = wrong_cell_count | no_label | number_for_label | unit_has_space
 // One bad row refuses the whole table, since nothing should be converted by a table in doubt.
 pub fn parse(text: Str) -> Table {
   claim if succeeds { has_true_captions(result) }
+  claim if succeeds { result.checks_each_change_of_basis() }
 
   read_rows(plain_text.normalize(text)) catch csv.ParseError(e) {
     fail TableError { line: e.line, message: "{e.kind.message()}" }

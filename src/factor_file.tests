@@ -92,3 +92,63 @@ test "a factor with a comma is refused, whatever follows it" (before: Digits, af
   heading = "{header.trim()}{",note".repeat(each(0..3))}"
   expect parse("{heading}\n{source},{factor},{target}{",note".repeat(each(0..3))}") fails
 }
+
+// A size is in mg/L or mmol/L. Two units can be compared just if they're of one family.
+table Unit    | spelled: Str | size: F64 | is_weight: Bool | family: Str {
+  ppm         | "ppm"        | 1.0       | true            | "known"
+  ppb         | "ppb"        | 0.001     | true            | "known"
+  millimole   | "mmol/L"     | 1.0       | false           | "known"
+  nanomole    | "nmol/L"     | 1e-6      | false           | "nmol/L"
+  grain       | "gpg"        | 17.118    | true            | "gpg"
+  unspecified | ""           | 1.0       | true            | ""
+}
+
+table Basis | label: Str | molar_mass: F64 {
+  ion       | "NO3"      | 62.004
+  nitrogen  | "NO3-N"    | 14.007
+}
+
+data Kit { basis: Basis, unit: Unit }
+
+fn Kit.cells(self) -> Text { "{@basis.label},{@unit.spelled}" }
+
+fn Kit.millimoles(self) -> F64 {
+  if @unit.is_weight { @unit.size / @basis.molar_mass } else { @unit.size }
+}
+
+// Each factor is the true one, but for that of `mistaken`, which is off by `error`.
+fn table_text(kits: [Kit], output: Kit, mistaken: Kit? = none, error: F64 = 1.0) -> Text {
+  rows = kits.map(kit => {
+    factor = kit.millimoles() / output.millimoles() * if kit == mistaken { error } else { 1.0 }
+    "{kit.cells()},{factor.to_fixed(9)},{output.cells()}\n"
+  })
+
+  header + rows.join("")
+}
+
+fn without_repeats(drawn: [Kit]) -> List<Kit> {
+  var kits = List<Kit>()
+  for kit in drawn { kits.push_unique(kit) }
+  kits
+}
+
+test "a factor that's off by the basis is refused in any table" (drawn: List<Kit>, output: Kit) {
+  kits = without_repeats(drawn)
+  for mistaken in kits.filter(kit => kit.basis != output.basis) {
+    for error in [4.427, 0.2259] {
+      expect parse(table_text(kits, output, mistaken, error)) fails
+    }
+  }
+}
+
+test "true factors are refused just at the first that can't be checked" (
+  drawn: List<Kit>,
+  output: Kit,
+) {
+  kits = without_repeats(drawn)
+  families = (kits + [output]).filter(kit => kit.basis == output.basis).map(kit => kit.unit.family)
+  match kits.find_where(kit => not families.has(kit.unit.family)) {
+    none => expect parse(table_text(kits, output)).rows.size == kits.size
+    some(at) => expect refusal(table_text(kits, output)).starts_with("{at + 2}: ")
+  }
+}

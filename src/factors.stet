@@ -100,6 +100,22 @@ pub spec fn Table.has_factor(self, quantity: Quantity) -> Bool {
   any row in @rows { row.source == quantity }
 }
 
+// Each factor from one basis to the other has been held to a range: by itself, or as a multiple of
+// a factor that keeps the basis and has the same target.
+pub spec fn Table.checks_each_change_of_basis(self) -> Bool {
+  every row in @rows {
+    row.source.label is not :nitrate(_)
+      or row.source.label == row.target.label
+      or (plausible_factors(row.source, row.target) is some(range) and range.has(row.factor))
+      or any other in @rows {
+        other.source.label == other.target.label
+          and other.target == row.target
+          and plausible_factors(row.source, other.source) is some(range)
+          and range.has_ratio(row.factor, other.factor)
+      }
+  }
+}
+
 // Whatever the table, two readings of one test come out under one label and in one unit.
 pub proof fn units_are_consistent(factors: Table, a: Reading, b: Reading) {
   require factors.has_factor(a.quantity), factors.has_factor(b.quantity)
