@@ -70,7 +70,7 @@ The whole table is refused if:
 - a row converts between nitrate and something else.
 - a factor isn't a number as the diary has them, isn't above 0, or isn't 1 where the label and unit
   stay the same.
-- a nitrate factor would confuse the two kinds, as below.
+- a nitrate factor would confuse the two kinds, or changes the basis and can't be checked, as below.
 
 ## Nitrate factors
 | From | To the ion's weight | To nitrogen's weight | To moles |
@@ -94,8 +94,17 @@ and `mg/L(N)` are checked as `mg/L`.
 Any other unit, or none, is taken for a weight unless it has `mol` in it. Its size is unknown, so it
 can only be compared with itself. Where that leaves a row unchecked, it's compared with each row
 whose `unit` can be compared with its own: either factor, divided by the other, has to be in the range
-between those two. So `NO3-N` in gpg needs 4 to 5 times the factor of `NO3` in gpg. With no such row,
-the factor is trusted.
+between those two. So `NO3-N` in gpg needs 4 to 5 times the factor of `NO3` in gpg.
+
+A row from one basis to the other, whose two units can't be compared, needs a companion: a row
+labeled with the output's basis, whose `unit` can be compared with its own. It may be anywhere in the
+table. Without one the table is refused, even if the factor is right. Here the first row needs the
+second:
+
+    NO3-N,gpg,75.78,NO3,mg/L
+    NO3,gpg,17.118,NO3,mg/L
+
+A row that keeps its basis needs no companion. If nothing can be compared with it, it's trusted.
 
 # The output
 There's a row for each reading, and for each heading with a problem, in the diary's order.

@@ -5,11 +5,8 @@
   bare `nitrate` is unclear. Someone who writes `NO3` for a kit that counts nitrogen gets numbers
   that are 4.4 times too low, and no program could tell. Comments aren't read, so that includes
   `NO3 5 ppm # as N`.
-- **Should a nitrate row in an unknown unit, or in none, be refused?** Its factor can't be checked,
-  unless another row can be compared with it. It's trusted, since the spec lets kits use any unit. So
-  `NO3-N,,1,NO3,mg/L` and `NO3-N,mg/dm3,1,NO3,mg/L` are accepted, though they're wrong. Also, `nM` and
-  `µeq/L` are taken for weights, so the right factor in `NO3-N,nM,1,NO3,nM` is refused: write `nmol/L`.
-  Refusing every unknown unit would settle both, and would shut out some kits.
+- **Should `nM` and `µeq/L` count moles?** They're taken for weights, so the right factor in
+  `NO3-N,nM,1,NO3,nM` is refused: write `nmol/L`.
 - **Should a line that can't be read end its entry?** It doesn't, so that one slip costs one reading.
   But an indented `Mon 2027-01-04 Pond` is taken for a reading. It's reported, and the readings under
   it are converted under the date and tank above. The same happens with no report if a heading is
@@ -26,6 +23,7 @@
 4. A range keeps both of its ends, and never becomes one number.
 5. All converted readings of one test come out in the same unit, and nitrate on the same basis.
 6. No reading is dropped without a word, or filed under another entry's date or tank.
+7. No table is accepted that changes nitrate's basis by a factor that nothing has checked.
 
 ## Other rules
 FORMAT.md gives the rules for the diary, the table and the output. Beyond those:
@@ -34,4 +32,5 @@ FORMAT.md gives the rules for the diary, the table and the output. Beyond those:
   be joined. The output has LF, and no mark.
 - Runs of spaces in a tank's name become one space. Its case is kept.
 - A line with several problems is reported once, and its own problem comes before a missing heading.
+- A missing companion is reported only once the table has no other fault.
 - Both files are held in memory, and have no size limit.

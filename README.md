@@ -38,6 +38,9 @@ These hold for every diary and table, on a run that doesn't crash or run out of 
 - In any one unit of weight, a number given as nitrogen comes out at least three times as large as
   the same number given as the ion. Between the units that FORMAT.md lists, every nitrate factor is
   within 15% of the true one. The table's rows are checked as they're read, to make sure of both.
+- No table is accepted that changes nitrate's basis by an unchecked factor. Each such factor is in
+  the range for its two units, or for its ratio to a row that keeps the basis. That too is checked as
+  the table is read.
 
 **Writing:**
 - Each line that's classed as a reading gets one row, in order, under the nearest heading above it.
@@ -56,7 +59,7 @@ These hold for every diary and table, on a run that doesn't crash or run out of 
 - Telling a heading from a reading by its indent, reading its date and tank, and reporting one that
   has no readings.
 - That every well-formed reading is parsed, and that a sound table is accepted with all of its rows.
-- Comparing the rows of a table in unknown units, beyond the threefold rule above.
+- That the ranges for unknown units are the right ones, beyond the threefold rule above.
 - The words of each message, including its line number, and exit codes 2 and 3. So are the columns'
   names, the problem codes other than `unclear_basis`, and the `'` before a formula.
 
@@ -64,4 +67,5 @@ The whole command is compared with a model on generated tables and diaries, and 
 run on a diary of 300,000 lines.
 
 Nothing can check that your labels are true to your kits, or that your other factors are right. That
-includes a nitrate factor in an unknown unit or in none, if no other row can be compared with it.
+includes a nitrate factor that keeps its basis, in an unknown unit or in none. If such a row is wrong,
+a row that's checked against it can be wrong by as much.

@@ -29,6 +29,7 @@ spec fn has_true_captions(conversions: Table) -> Bool {
 
 fn read_rows(text: Str) -> Table {
   claim if succeeds { has_true_captions(result) }
+  claim if succeeds { result.checks_each_change_of_basis() }
 
   var reader = csv.reader(text, ',')
   header: List<Text> = if reader.next() { trimmed(reader.row) } else { [] }
@@ -39,7 +40,7 @@ fn read_rows(text: Str) -> Table {
     }
   }
 
-  var conversions = Table()
+  var conversions = Table(), row_lines = List<Int>()
   while reader.next() {
     cells = trimmed(reader.row)
     if cells.all(cell => cell.is_empty()) { continue }  // A spreadsheet saves a blank row this way.
@@ -51,6 +52,12 @@ fn read_rows(text: Str) -> Table {
 
       fail TableError { line: reader.line, message }
     }
+
+    row_lines.push(reader.line)
+  }
+
+  if conversions.find_unchecked_row() is some(at) {
+    fail TableError { line: row_lines[at], message: unchecked_message(conversions.rows[at]) }
   }
 
   conversions
@@ -112,4 +119,11 @@ fn row_message(error: RowError) -> Text {
       "this factor would confuse NO3 with NO3-N: expected one from {low} to {high}"
     }
   }
+}
+
+// The companion is on the other basis, so it can't keep one that this row's unit names.
+fn unchecked_message(row: Conversion) -> Text {
+  Caption { label, unit } = row.caption
+  companion = "{label},{row.source.bare_unit},FACTOR,{label},{unit}"
+  "nothing checks this factor between NO3 and NO3-N: add the row {companion}, with its true factor"
 }

@@ -93,6 +93,18 @@ test "a factor with a comma is refused, whatever follows it" (before: Digits, af
   expect parse("{heading}\n{source},{factor},{target}{",note".repeat(each(0..3))}") fails
 }
 
+test "a row with no companion is told which to add" {
+  (row, companion, factor) = each(
+    ("NO3-N,,4.427,NO3,mg/L", "NO3,,FACTOR,NO3,mg/L", "1"),
+    ("NO3-N,mg-N/dm3,4.427,NO3,mg/L", "NO3,mg/dm3,FACTOR,NO3,mg/L", "1"),
+    ("NO3,ppm,0.0132,Nitrate as N,gpg", "Nitrate as N,ppm,FACTOR,Nitrate as N,gpg", "0.0584"),
+  )
+  text = "{header}pH,,1,pH,\n\n,,,,\n{row}\nKH,dKH,1,KH,dKH\n"
+  expect refusal(text)
+    == "5: nothing checks this factor between NO3 and NO3-N: add the row {companion}, with its true factor"
+  expect refusal(text + companion.replace("FACTOR", factor)) == "accepted"
+}
+
 // A size is in mg/L or mmol/L. Two units can be compared just if they're of one family.
 table Unit    | spelled: Str | size: F64 | is_weight: Bool | family: Str {
   ppm         | "ppm"        | 1.0       | true            | "known"

@@ -53,6 +53,17 @@ fn implies_wrong_factor(a: Conversion, b: Conversion) -> Bool {
     and not range.has_ratio(a.factor, b.factor)
 }
 
+fn Conversion.needs_companion(self) -> Bool {
+  @source.label is :nitrate(_)
+    and @source.label != @target.label
+    and plausible_factors(@source, @target) is none
+}
+
+// A companion is labeled with the output's basis. Two rows that both change it could both be wrong.
+fn Conversion.is_checked_by(self, other: Conversion) -> Bool {
+  other.source.label == @target.label and plausible_factors(@source, other.source) is not none
+}
+
 fn clash(a: Conversion, b: Conversion) -> RowError? {
   if a.source == b.source { return :repeated }
   is_same_test = a.mentions(b.source) or a.mentions(b.target)
@@ -72,6 +83,16 @@ pub fn Table.add(edit self, take row: Conversion) {
   }
 
   @rows.push(row)
+}
+
+// Finds the first row that changes nitrate's basis by a factor that `add` couldn't check. Its
+// companion may come later, so ask only when the table is complete.
+pub fn Table.find_unchecked_row(self) -> Int? {
+  claim (result is none) == @checks_each_change_of_basis()
+
+  @rows.find_where(
+    row => row.needs_companion() and not @rows.any(other => row.is_checked_by(other))
+  )
 }
 
 pub fn Table.convert(self, reading: Reading) -> Converted {
