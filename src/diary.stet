@@ -96,6 +96,21 @@ spec fn last_heading(lines: [Str], count: Int) -> Heading? {
   if kind_of(line) == :heading { parse_heading(line) } else { last_heading(lines, count - 1) }
 }
 
+spec fn is_date_at(text: [u8], at: Int) -> Bool {
+  0 <= at <= text.size - 10 and every i in 0..10 {
+    if i is 4 | 7 { text[at + i] == '-' } else { '0' <= text[at + i] <= '9' }
+  }
+}
+
+// It has a date before any comment, or it's an unindented comment that begins with one.
+spec fn is_dated(line: [u8]) -> Bool {
+  any at in 0..line.size {
+    spec has_no_comment = every i in 0..at { line[i] != '#' }
+    spec has_only_signs = every i in 0..at { line[i] is '#' | ' ' | '\t' }
+    is_date_at(line, at) and (has_no_comment or (line[0] == '#' and has_only_signs))
+  }
+}
+
 spec fn is_record_of(record: Record, lines: [Str], conversions: Table) -> Bool {
   if not (1 <= record.line <= lines.size) { return false }
   line = lines[record.line - 1]
@@ -116,6 +131,13 @@ fn convert_lines(lines: [Str], conversions: Table) -> List<Record> {
 
   claim every i in 0..result.size, j in 0..i { result[j].line < result[i].line }
   claim every record in result { record.heading == last_heading(lines, record.line) }
+
+  // Nothing below a dated line gets its date and tank from above that line.
+  claim every record in result, i in 0..record.line {
+    if is_dated(lines[i]) and record.heading is not none {
+      any j in i..record.line { parse_heading(lines[j]) == record.heading }
+    }
+  }
 
   // Each record comes from its own line.
   claim every record in result { is_record_of(record, lines, conversions) }

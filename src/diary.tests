@@ -65,3 +65,38 @@ test "diaries with byte-order marks can be joined" {
   expect summary("\u{feff}2027-01-03 Reef\n pH 8\n\u{feff}2027-01-04 Pond\n pH 7")
     == ["2 Reef: pH", "4 Pond: pH"]
 }
+
+type Digit = Int where 0 <= it <= 9
+
+fn date_of(digits: [Digit; 8]) -> Text {
+  text = digits.map(digit => "{digit}").join("")
+  "{text[..4]}-{text[4..6]}-{text[6..]}"
+}
+
+// Returns the tank of a reading that follows the line.
+fn tank_below(line: Str) -> Text? {
+  text = "2027-01-03 Reef\n pH 8\n{line}\n pH 7"
+  record = convert(text, factor_file.parse(sample_factors)).last() else panic("it has readings")
+  record.heading?.tank
+}
+
+test "a date ends an entry, whatever is beside it" (digits: [Digit; 8], before: Text, after: Text) {
+  (start, end) = (unicode.words(before).join(" ").replace("#", ""), unicode.words(after).join(" "))
+  date = date_of(digits)
+  expect tank_below(" ({start}{date}{end}") is none
+  expect tank_below("{each("#", "### ", "# #\u{3000}")}{date}{end}") is none
+
+  // It doesn't in any other comment.
+  expect tank_below(" ({start}#{date}{end}") == tank_below(" ({start}")
+  expect tank_below(" #{date}{end}") == "Reef"
+  expect tank_below("#({start}{date}{end}") == "Reef"
+}
+
+test "what's nearly a date doesn't end an entry" (digits: [Digit; 8]) {
+  (date, at) = (date_of(digits), each(0..10))
+  for slip in ["", " ", "x", "/", ":", if date[at] == '-' { "0" } else { "-" }] {
+    for start in [" Mon ", "# "] {
+      expect tank_below("{start}{date[..at]}{slip}{date[at + 1..]}") == "Reef"
+    }
+  }
+}

@@ -91,21 +91,22 @@ fn Factors.rows(self) -> List<FactorRow> {
   rows
 }
 
-table Kit           | label: Str         | unit: Str    | source: Source? | problem: Str {
-  ion               | "NO3"              | "ppm"        | :ion_ppm        | ""
-  ion_in_words      | "Nitrate as NO3:"  | "PPM"        | :ion_ppm        | ""
-  ion_after         | "nitrate"          | "ppb as NO₃" | :ion_ppb        | ""
-  ion_moles         | "NO₃"              | "mmol/l"     | :ion_moles      | ""
-  nitrogen          | "NO3-N"            | "ppm"        | :nitrogen_ppm   | ""
-  nitrogen_after    | "NO3"              | "ppm as N"   | :nitrogen_ppm   | ""
-  nitrogen_in_words | "Nitrate-nitrogen" | "ppb"        | :nitrogen_ppb   | ""
-  nitrogen_moles    | "no3 as n"         | "mmol/L"     | :nitrogen_moles | ""
-  phosphate         | "PO4"              | "ppb"        | :phosphate      | ""
-  acidity           | "pH:"              | ""           | :acidity        | ""
-  bare_nitrate      | "nitrate"          | "ppm"        | none            | "unclear_basis"
-  contradiction     | "NO3-N"            | "ppm as NO3" | none            | "unclear_basis"
-  other_unit        | "NO3"              | "g/L"        | none            | "no_factor"
-  stray_word        | "NO3"              | "ppm N"      | none            | "bad_reading"
+table Kit           | label: Str         | unit: Str       | source: Source? | problem: Str {
+  ion               | "NO3"              | "ppm"           | :ion_ppm        | ""
+  ion_in_words      | "Nitrate as NO3:"  | "PPM"           | :ion_ppm        | ""
+  ion_after         | "nitrate"          | "ppb as NO₃"    | :ion_ppb        | ""
+  ion_moles         | "NO₃"              | "mmol/l"        | :ion_moles      | ""
+  nitrogen          | "NO3-N"            | "ppm"           | :nitrogen_ppm   | ""
+  nitrogen_after    | "NO3"              | "ppm as N"      | :nitrogen_ppm   | ""
+  nitrogen_in_words | "Nitrate-nitrogen" | "ppb"           | :nitrogen_ppb   | ""
+  nitrogen_moles    | "no3 as n"         | "mmol/L"        | :nitrogen_moles | ""
+  phosphate         | "PO4"              | "ppb"           | :phosphate      | ""
+  acidity           | "pH:"              | ""              | :acidity        | ""
+  bare_nitrate      | "nitrate"          | "ppm"           | none            | "unclear_basis"
+  contradiction     | "NO3-N"            | "ppm as NO3"    | none            | "unclear_basis"
+  other_unit        | "NO3"              | "g/L"           | none            | "no_factor"
+  stray_word        | "NO3"              | "ppm N"         | none            | "bad_reading"
+  nearly_dated      | "NO3"              | "ppm 2027-1-04" | none            | "bad_reading"
 }
 
 table Shape    | kind: Str | sign: Str {
@@ -120,11 +121,13 @@ table Shape    | kind: Str | sign: Str {
   worded_range | "range"   | " to "
 }
 
-table Layout    | indent: Str | before_unit: Str | comment: Str | line_above: Str? {
-  plain         | "  "        | " "              | ""           | none
-  tight         | "\t"        | ""               | ""           | none
-  wide          | " "         | "\u{a0} "        | "  # as N"   | ""
-  under_comment | "  "        | " "              | ""           | "# NO3 5 ppm"
+table Layout    | indent: Str | before_unit: Str | comment: Str   | line_above: Str? {
+  plain         | "  "        | " "              | ""             | none
+  tight         | "\t"        | ""               | ""             | none
+  wide          | " "         | "\u{a0} "        | "  # as N"     | ""
+  under_comment | "  "        | " "              | ""             | "# NO3 5 ppm"
+  dated         | "  "        | " "              | " #2026-12-01" | " # 2027-01-02 new filter"
+  under_dated   | "  "        | " "              | ""             | "# since 2026-12-01"
 }
 
 // All that Unicode counts as the end of a line.
@@ -139,11 +142,23 @@ table LineEnding | characters: Str {
   paragraph      | "\u{2029}"
 }
 
+// The ways that a heading can be spoiled. Each still ends the entry above.
+table Slip       | before_tank: Str         | is_comment: Bool {
+  unreal_date    | "2027-02-29"             | false
+  weekday        | "Mon 2027-02-28"         | false
+  indented_day   | "  Mon 2027-02-28"       | false
+  indented_mark  | "\t*2027-13-00:"         | false
+  comment        | "# 2027-02-28"           | true
+  tight_comment  | "##2027-02-29"           | true
+  double_comment | "#\t# \u{a0}2027-02-28," | true
+}
+
 type Tank = reef | pond
 data Jotting { kit: Kit, shape: Shape, low: Number, high: Number, layout: Layout }
 
 // An entry has a byte-order mark if it began one of several files that were joined.
-data Entry { tank: Tank, has_mark: Bool, has_real_date: Bool, jottings: List<Jotting> }
+data Entry { tank: Tank, has_mark: Bool, has_slip: Bool, slip: Slip, jottings: List<Jotting> }
+
 pub data Plan { factors: Factors, entries: List<Entry>, line_ending: LineEnding }
 
 // Returns the value as the diary has it, and as the columns value, low and high should.
@@ -193,11 +208,11 @@ fn Model.add_problem(edit self, place: Str, problem: Str, original: Str) {
 }
 
 fn Model.add_entry(edit self, entry: Entry, rows: [FactorRow]) {
-  heading = "{if entry.has_real_date { "2027-02-28" } else { "2027-02-29" }} {entry.tank}"
-  place = if entry.has_real_date { "2027-02-28,{entry.tank}" } else { "," }
+  heading = "{if entry.has_slip { entry.slip.before_tank } else { "2027-02-28" }} {entry.tank}"
+  place = if entry.has_slip { "," } else { "2027-02-28,{entry.tank}" }
   @lines.push(mark_if(entry.has_mark) + heading)
-  if not entry.has_real_date {
-    @add_problem(place, "bad_heading", heading)
+  if entry.has_slip {
+    if not entry.slip.is_comment { @add_problem(place, "bad_heading", heading.trim()) }
   } else if entry.jottings.is_empty() {
     @add_problem(place, "no_readings", heading)
   }
@@ -213,7 +228,7 @@ fn Model.add_entry(edit self, entry: Entry, rows: [FactorRow]) {
     match found {
       none =>
         @add_problem(place, if kit.problem == "" { "no_factor" } else { kit.problem }, original)
-      some(_) if not entry.has_real_date => @add_problem(place, "no_heading", original)
+      some(_) if entry.has_slip => @add_problem(place, "no_heading", original)
       some(row) => @csv += "{@lines.size},{place},{row.label},{jotting.shape.kind},{cells},{row.unit},,{original}\n"
     }
   }
