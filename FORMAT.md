@@ -8,15 +8,23 @@ A diary is UTF-8 text. Each entry is a heading with indented readings under it.
       ammonia <0.25 ppm
       pH 7.2
 
-Blank lines, and lines that begin with `#`, are ignored.
+Blank lines, and lines that begin with `#`, are ignored, though a heading that's commented out still
+ends the entry above.
 
 ## Headings
 A heading is a date, written `YYYY-MM-DD`, and then the tank's name. The name is the rest of the
 line, so `Tank #2` is a name. Dates may come in any order.
 
-Any line that isn't indented, or that begins with a digit, is taken for a heading. If it can't be
-read, it's reported, and so are the readings under it: they're never filed under the tank above. A
-heading with no readings is reported too.
+A line is taken for a heading if it isn't indented, begins with a digit, or has a date anywhere before
+its first `#`. If it can't be read, it's reported, and so are the readings under it: they're never
+filed under the tank above. A heading with no readings is reported too.
+
+An unindented comment that begins with a date, after its `#` signs and any spaces, ends the entry
+above. It has no row, and the readings after it are reported, up to the next heading. So to leave an
+entry out, comment out its readings too. No other comment or unreadable line ends an entry.
+
+For both rules, a date is four digits, a hyphen, two digits, a hyphen and two digits, whether or not
+it's a real day.
 
 ## Readings
     LABEL VALUE [UNIT [as BASIS]] [# comment]

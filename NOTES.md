@@ -7,10 +7,8 @@
   `NO3 5 ppm # as N`.
 - **Should `nM` and `µeq/L` count moles?** They're taken for weights, so the right factor in
   `NO3-N,nM,1,NO3,nM` is refused: write `nmol/L`.
-- **Should a line that can't be read end its entry?** It doesn't, so that one slip costs one reading.
-  But an indented `Mon 2027-01-04 Pond` is taken for a reading. It's reported, and the readings under
-  it are converted under the date and tank above. The same happens with no report if a heading is
-  commented out and its readings aren't.
+- **Does `# # 2027-01-04 Pond` begin with a date?** It's taken to, since an editor writes that for a
+  heading that's commented out twice. So `#` signs and spaces may come in any order before the date.
 - **Should temperatures convert between °F and °C?** The spec speaks only of factors, and that needs
   an offset too. So keep temperature in one scale. A row from one to the other isn't refused, and
   gives wrong numbers.
@@ -24,6 +22,8 @@
 5. All converted readings of one test come out in the same unit, and nitrate on the same basis.
 6. No reading is dropped without a word, or filed under another entry's date or tank.
 7. No table is accepted that changes nitrate's basis by a factor that nothing has checked.
+8. No reading is filed under an entry that has been ended by an indented line with a date before its
+   first `#`, or by an unindented comment that begins with a date.
 
 ## Other rules
 FORMAT.md gives the rules for the diary, the table and the output. Beyond those:

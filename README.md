@@ -19,6 +19,11 @@ That writes the same as [example/diary.csv](example/diary.csv), and reports line
 | 2 | The options, the table or a file couldn't be used, and no CSV was written. |
 | 3 | The output couldn't be written. |
 
+## Limits
+- No rule can spot every intended heading. An indented `Jan 6 Pond` has no `YYYY-MM-DD` date, so it's
+  reported as a reading, and the readings under it go to the tank above. They do so with no report
+  under `# Jan 6 Pond`, `# Mon 2027-01-04 Pond` or any indented comment.
+
 ## What's proved
 These hold for every diary and table, on a run that doesn't crash or run out of memory.
 
@@ -46,6 +51,8 @@ These hold for every diary and table, on a run that doesn't crash or run out of 
 - Each line that's classed as a reading gets one row, in order, under the nearest heading above it.
   The row has that line's conversion, or else its problem and no numbers. A heading that can't be
   read gets a row too, and only blank lines and comments are ignored.
+- No reading takes its date and tank from above a line that has a date before its first `#`, or from
+  above an unindented comment with only `#` signs, spaces and tabs before a date.
 - Standard output reads back as CSV, with the header and just those rows, whatever their cells hold.
   Numbers are printed exactly, and a bound or a range never fills `value`.
 - Unless the output is lost, each row with a problem also gets a message, and the exit code is 1 if
@@ -57,7 +64,7 @@ These hold for every diary and table, on a run that doesn't crash or run out of 
 - Finding a basis in a unit such as `mg-N/L`, and taking it out. The rules on nitrate factors are
   proved of the unit that's left.
 - Telling a heading from a reading by its indent, reading its date and tank, and reporting one that
-  has no readings.
+  has no readings. Also, that other comments and unreadable lines don't end an entry.
 - That every well-formed reading is parsed, and that a sound table is accepted with all of its rows.
 - That the ranges for unknown units are the right ones, beyond the threefold rule above.
 - The words of each message, including its line number, and exit codes 2 and 3. So are the columns'

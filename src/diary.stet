@@ -22,18 +22,63 @@ pub type Outcome = converted(Converted) | reported(Problem)
 // What became of one line of the diary.
 pub data Record { line: Int, heading: Heading?, original: Text, outcome: Outcome }
 
-type LineKind = ignored | heading | reading
+type LineKind = ignored | commented_heading | heading | reading
 
 // Whatever might be meant as a heading counts as one, even if it can't be read. Otherwise the
 // readings under it would be filed under the tank above.
 fn kind_of(line: Str) -> LineKind {
   // The claims below go by this function, so it has to say for itself that it hides no reading.
-  claim (result == :ignored) == (unicode.trim(line).bytes.first() is none | some('#'))
-  claim if unicode.trim(line).bytes.first() is some('0'..='9') { result == :heading }
+  spec first = without_indent(line).bytes.first()
+  claim (result is :ignored | :commented_heading) == (first is none | some('#'))
+  claim if first is some('0'..='9') { result == :heading }
+  claim if is_dated(line) { result is :heading | :commented_heading }
 
-  text = unicode.trim(line)
-  if text.is_empty() or text.starts_with("#") { return :ignored }
-  if line.starts_with(text) or text[0].is_digit() { :heading } else { :reading }
+  text = without_indent(line)
+  if text.is_empty() or text.starts_with("#") {
+    return if is_commented_heading(line) { :commented_heading } else { :ignored }
+  }
+
+  is_heading = text == line or text[0].is_digit() or has_date(line.cut('#').0)
+  if is_heading { :heading } else { :reading }
+}
+
+fn without_indent(line: Str) -> Str {
+  claim line.ends_with(result)
+  claim every at in 0..line.size - result.size { line[at] is not '!'..='~' }
+  claim result.bytes.first() is not some(' ' | '\t')
+
+  unicode.split_prefix_where(line, char => char.is_space()).1
+}
+
+fn is_commented_heading(line: Str) -> Bool {
+  claim every at in 0..line.size {
+    if is_date_at(line, at)
+        and line[0] == '#'
+        and every i in 0..at { line[i] is '#' | ' ' | '\t' } {
+      result
+    }
+  }
+
+  line.starts_with("#")
+    and starts_with_date(unicode.split_prefix_where(line, char => char == '#' or char.is_space()).1)
+}
+
+fn has_date(text: [u8]) -> Bool {
+  claim result == any at in 0..text.size { is_date_at(text, at) }
+
+  for at in 0..text.size {
+    if starts_with_date(text[at..]) { return true }
+  }
+
+  false
+}
+
+// Only the shape counts, since a heading with a slip in its date still ends the entry above.
+fn starts_with_date(text: [u8]) -> Bool {
+  claim result == is_date_at(text, 0)
+
+  [y1, y2, y3, y4, '-', m1, m2, '-', d1, d2, ..] = text else return false
+  [y1, y2, y3, y4, m1, m2, d1, d2].all(byte => byte.is_digit())
 }
 
 // A heading has no comment, since tanks have names like "Tank #2".
@@ -89,11 +134,16 @@ pub fn convert(text: Str, conversions: Table) -> List<Record> {
   convert_lines(plain_text.normalize(text).lines(), conversions)
 }
 
-// The heading in force after the first `count` lines. It's none if the last one couldn't be read.
+// The heading in force after the first `count` lines. It's none if the last one couldn't be read,
+// or was commented out.
 spec fn last_heading(lines: [Str], count: Int) -> Heading? {
   if count <= 0 or count > lines.size { return none }
   line = lines[count - 1]
-  if kind_of(line) == :heading { parse_heading(line) } else { last_heading(lines, count - 1) }
+  match kind_of(line) {
+    :heading => parse_heading(line)
+    :commented_heading => none
+    :ignored | :reading => last_heading(lines, count - 1)
+  }
 }
 
 spec fn is_date_at(text: [u8], at: Int) -> Bool {
@@ -115,7 +165,7 @@ spec fn is_record_of(record: Record, lines: [Str], conversions: Table) -> Bool {
   if not (1 <= record.line <= lines.size) { return false }
   line = lines[record.line - 1]
   record.original == unicode.trim(line) and match kind_of(line) {
-    :ignored => false
+    :ignored | :commented_heading => false
     :reading => is_outcome_of(record.outcome, line, record.heading, conversions)
     :heading => record.outcome is :reported(:bad_heading | :no_readings)
   }
@@ -158,6 +208,10 @@ fn convert_lines(lines: [Str], conversions: Table) -> List<Record> {
 
     outcome: Outcome = match kind_of(line) {
       :ignored => continue
+      :commented_heading => {
+        heading = none
+        continue
+      }
       :reading => convert_line(line, heading, conversions)
       :heading => {
         heading = parse_heading(line)

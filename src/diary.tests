@@ -38,6 +38,10 @@ test "readings under a bad heading aren't filed under the one before" {
     == ["2 Reef: pH", "3 ?: bad_heading", "4 ?: no_heading", "6 Nano: pH"]
 }
 
+test "an indented line with no date doesn't end an entry" {
+  expect summary("2027-01-03 Reef\n Jan 6 Pond\n pH 7") == ["2 Reef: no_factor", "3 Reef: pH"]
+}
+
 test "an indented heading still begins an entry" {
   expect summary("2027-01-03 Reef\n pH 8\n 2027-01-04 Pond\n pH 7") == ["2 Reef: pH", "4 Pond: pH"]
 }
