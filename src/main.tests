@@ -180,3 +180,10 @@ test "other comments, and an entry that's wholly commented out, are ignored" wit
       == CommandResult { stdout: "{header}{output}\n" }
   })
 }
+
+test "Fahrenheit isn't converted to Celsius by a factor" with scenarios {
+  with_tool(() => {
+    rows = "temp,°C,1,temp,°C\ntemp,°F,0.5556,temp,°C"
+    expect is_refusal(run_by_table(rows, "2027-01-03 Reef\n  temp 78 °F\n"), "f.csv:3: ")
+  })
+}
