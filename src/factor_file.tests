@@ -164,3 +164,44 @@ test "true factors are refused just at the first that can't be checked" (
     some(at) => expect refusal(table_text(kits, output)).starts_with("{at + 2}: ")
   }
 }
+
+// The units that aren't a scale's are there to be left alone.
+table Degrees     | spelled: Str | scale: Str? {
+  f               | "F"          | "F"
+  sign_f          | "°F"         | "F"
+  deg_f           | "degF"       | "F"
+  fahrenheit      | "Fahrenheit" | "F"
+  c               | "C"          | "C"
+  sign_c          | "°C"         | "C"
+  deg_c           | "degC"       | "C"
+  celsius         | "Celsius"    | "C"
+  french_hardness | "°fH"        | none
+  millicoulomb    | "mC"         | none
+  unspecified     | ""           | none
+}
+
+fn in_cases(text: Str, is_upper: [Bool]) -> Text {
+  var typed = ""
+  for at, char in text.char_list() {
+    typed.push_char(if is_upper.get(at) == true { char.upper_ascii() } else { char.lower_ascii() })
+  }
+
+  typed
+}
+
+test "a row is refused just if it goes between temperature scales" (is_upper: [Bool; 10]) {
+  (label, to_label) = each(("temp", "temp"), ("Water", "heater"), ("NO3", "NO3"))
+  for from in Degrees.all {
+    for to in Degrees.all {
+      (unit, to_unit) =
+        (in_cases(from.spelled, is_upper), in_cases(to.spelled, is_upper.reversed()))
+      answer = refusal("{header}{label},{unit},1,{to_label},{to_unit}")
+      if from.scale is not none and to.scale is not none and from.scale != to.scale {
+        expect answer
+          == "2: no factor converts between Fahrenheit and Celsius, since their zeros differ"
+      } else {
+        expect answer == "accepted"
+      }
+    }
+  }
+}
