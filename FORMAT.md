@@ -76,6 +76,8 @@ The whole table is refused if:
   two kinds of nitrate are one test, and you choose which basis it comes out on.
 - a nitrate label is unclear, or its unit names the other basis.
 - a row converts between nitrate and something else.
+- a row goes from Fahrenheit to Celsius or the reverse, whatever its label, since no factor can do
+  that. The units are `F`, `°F`, `degF` or `Fahrenheit`, and `C`, `°C`, `degC` or `Celsius`, in any case.
 - a factor isn't a number as the diary has them, isn't above 0, or isn't 1 where the label and unit
   stay the same.
 - a nitrate factor would confuse the two kinds, or changes the basis and can't be checked, as below.

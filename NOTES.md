@@ -9,9 +9,6 @@
   `NO3-N,nM,1,NO3,nM` is refused: write `nmol/L`.
 - **Does `# # 2027-01-04 Pond` begin with a date?** It's taken to, since an editor writes that for a
   heading that's commented out twice. So `#` signs and spaces may come in any order before the date.
-- **Should temperatures convert between °F and °C?** The spec speaks only of factors, and that needs
-  an offset too. So keep temperature in one scale. A row from one to the other isn't refused, and
-  gives wrong numbers.
 
 ## Rules that must always hold
 1. Nitrate and nitrate-as-nitrogen are never confused: a reading is converted only by the factor for
@@ -32,5 +29,6 @@ FORMAT.md gives the rules for the diary, the table and the output. Beyond those:
   be joined. The output has LF, and no mark.
 - Runs of spaces in a tank's name become one space. Its case is kept.
 - A line with several problems is reported once, and its own problem comes before a missing heading.
+- The single characters `℉` and `℃` are the same units as `°F` and `°C`.
 - A missing companion is reported only once the table has no other fault.
 - Both files are held in memory, and have no size limit.

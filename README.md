@@ -23,6 +23,9 @@ That writes the same as [example/diary.csv](example/diary.csv), and reports line
 - No rule can spot every intended heading. An indented `Jan 6 Pond` has no `YYYY-MM-DD` date, so it's
   reported as a reading, and the readings under it go to the tank above. They do so with no report
   under `# Jan 6 Pond`, `# Mon 2027-01-04 Pond` or any indented comment.
+- Temperatures aren't converted between scales, so keep them in one. A table with a row from
+  Fahrenheit to Celsius, or the reverse, is refused. Only these spellings are caught, in any case: `F`,
+  `°F`, `degF` and `Fahrenheit`, and `C`, `°C`, `degC` and `Celsius`. Any other gives wrong numbers.
 
 ## What's proved
 These hold for every diary and table, on a run that doesn't crash or run out of memory.
@@ -66,6 +69,7 @@ These hold for every diary and table, on a run that doesn't crash or run out of 
 - Telling a heading from a reading by its indent, reading its date and tank, and reporting one that
   has no readings. Also, that other comments and unreadable lines don't end an entry.
 - That every well-formed reading is parsed, and that a sound table is accepted with all of its rows.
+- Refusing a row between Fahrenheit and Celsius.
 - That the ranges for unknown units are the right ones, beyond the threefold rule above.
 - The words of each message, including its line number, and exit codes 2 and 3. So are the columns'
   names, the problem codes other than `unclear_basis`, and the `'` before a formula.

@@ -106,6 +106,7 @@ table cell_message(error: CellError) -> Text {
 
 fn row_message(error: RowError) -> Text {
   match error {
+    :changes_scale => "no factor converts between Fahrenheit and Celsius, since their zeros differ"
     :unclear_label =>
       "a nitrate label has to give its basis, NO3 or NO3-N, and its unit can't name the other"
     :changes_test => "nitrate can only be converted to and from nitrate"

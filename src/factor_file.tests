@@ -205,3 +205,7 @@ test "a row is refused just if it goes between temperature scales" (is_upper: [B
     }
   }
 }
+
+test "℉ and ℃ are °F and °C" {
+  expect refusal("{header}temp,℃,1.8,temp,℉").contains("Celsius")
+}

@@ -16,6 +16,7 @@ pub type Table { pub readonly rows: List<Conversion> = [] }
 
 // What's wrong with a row, by itself or beside another.
 pub type RowError =
+  | changes_scale
   | unclear_label
   | changes_test
   | changes_itself
@@ -26,7 +27,20 @@ pub type RowError =
 
 pub type Unconverted = unclear_basis | no_factor
 
+type TemperatureScale = fahrenheit | celsius
+
+// Units are in lower case here.
+table scale_of(unit: Str) -> TemperatureScale? {
+  "f" or "°f" or "degf" or "fahrenheit" => :fahrenheit
+  "c" or "°c" or "degc" or "celsius"    => :celsius
+  else                                  => none
+}
+
 fn Conversion.flaw(self) -> RowError? {
+  if scale_of(@source.unit) is some(from) and scale_of(@target.unit) is some(to) and from != to {
+    return :changes_scale
+  }
+
   if @source.label is :unclear_nitrate or @target.label is :unclear_nitrate {
     return :unclear_label
   }
