@@ -187,3 +187,17 @@ test "Fahrenheit isn't converted to Celsius by a factor" with scenarios {
     expect is_refusal(run_by_table(rows, "2027-01-03 Reef\n  temp 78 °F\n"), "f.csv:3: ")
   })
 }
+
+test "µeq/L and nM count moles" with scenarios {
+  output = """
+    2,2027-01-03,Reef,NO3,exact,10,,,µeq/L,,NO3-N 10 µeq/L
+    3,2027-01-03,Reef,NO3,exact,142.78,,,µeq/L,,NO3-N 2 ppm
+    """
+  with_tool(() => {
+    rows = "NO3-N,µeq/L,1,NO3,µeq/L\nNO3-N,ppm,71.39,NO3,µeq/L"
+    expect run_by_table(rows, "2027-01-03 Reef\n  NO3-N 10 µeq/L\n  NO3-N 2 ppm\n")
+      == CommandResult { stdout: "{header}{output}\n" }
+    expect run_by_table("NO3-N,nM,1,NO3,nM", "2027-01-03 Reef\n  NO3-N 10 nM\n")
+      == CommandResult { stdout: "{header}2,2027-01-03,Reef,NO3,exact,10,,,nM,,NO3-N 10 nM\n" }
+  })
+}
