@@ -111,6 +111,8 @@ table Unit    | spelled: Str | size: F64 | is_weight: Bool | family: Str {
   ppb         | "ppb"        | 0.001     | true            | "known"
   millimole   | "mmol/L"     | 1.0       | false           | "known"
   nanomole    | "nmol/L"     | 1e-6      | false           | "nmol/L"
+  equivalent  | "µeq/L"      | 0.001     | false           | "known"
+  nanomolar   | "nM"         | 1e-6      | false           | "nM"
   grain       | "gpg"        | 17.118    | true            | "gpg"
   unspecified | ""           | 1.0       | true            | ""
 }

@@ -201,7 +201,7 @@ spec fn nitrate_in_one(quantity: Quantity) -> Int? {
     "ppb" | "μg/l" | "ug/l" => microgram
     "ppm" | "mg/l" | "mg/kg" => 1000 * microgram
     "g/l" => 1_000_000 * microgram
-    "μmol/l" | "umol/l" | "μmol/kg" | "umol/kg" | "μm" | "um" => 868
+    "μmol/l" | "umol/l" | "μmol/kg" | "umol/kg" | "μm" | "um" | "μeq/l" | "ueq/l" => 868
     "mmol/l" | "mm" | "meq/l" => 868_000
     "mol/l" => 868_000_000
     else => none

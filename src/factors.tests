@@ -72,14 +72,21 @@ test "sound factors are accepted" {
 }
 
 // A size is in grams or moles to the liter.
-table Unit  | spelled: Str | size: F64 | is_weight: Bool {
-  ppb       | "ppb"        | 1e-6      | true
-  microgram | "µg/L"       | 1e-6      | true
-  ppm       | "ppm"        | 1e-3      | true
-  gram      | "g/L"        | 1.0       | true
-  micromole | "µmol/kg"    | 1e-6      | false
-  millimole | "mM"         | 1e-3      | false
-  mole      | "mol/L"      | 1.0       | false
+table Unit        | spelled: Str | size: F64 | is_weight: Bool {
+  ppb             | "ppb"        | 1e-6      | true
+  microgram       | "µg/L"       | 1e-6      | true
+  ppm             | "ppm"        | 1e-3      | true
+  milligram       | "mg/L"       | 1e-3      | true
+  milligram_kg    | "mg/kg"      | 1e-3      | true
+  gram            | "g/L"        | 1.0       | true
+  micromole       | "µmol/L"     | 1e-6      | false
+  micromole_kg    | "µmol/kg"    | 1e-6      | false
+  micromolar      | "µM"         | 1e-6      | false
+  microequivalent | "µeq/L"      | 1e-6      | false
+  millimole       | "mmol/L"     | 1e-3      | false
+  millimolar      | "mM"         | 1e-3      | false
+  milliequivalent | "meq/L"      | 1e-3      | false
+  mole            | "mol/L"      | 1.0       | false
 }
 
 fn moles_in_one(label: Str, unit: Unit) -> F64 {
@@ -94,7 +101,8 @@ fn factor_near(number: F64) -> Factor {
 test "between known units the true factor is accepted, and not one that's off by the basis" {
   (from, from_unit) = (each("NO3", "NO3-N"), each(Unit.all))
   (to, to_unit) = (each("NO3", "NO3-N"), each(Unit.all))
-  (source, target) = ("{from},{from_unit.spelled}", "{to},{to_unit.spelled}")
+  source = "{from},{from_unit.spelled.replace("µ", each("µ", "u"))}"
+  target = "{to},{to_unit.spelled}"
   exact = moles_in_one(from, from_unit) / moles_in_one(to, to_unit)
 
   expect table_of([row(source, factor_near(exact), target)]) succeeds

@@ -18,7 +18,7 @@ test "any other unit is left as it is" {
 // reach.
 test "the units that FORMAT.md lists name no basis" {
   weights = "ppb μg/l ug/l ppm mg/l mg/kg g/l"
-  moles = "μmol/l umol/l μmol/kg umol/kg μm um mmol/l mm meq/l mol/l"
+  moles = "μmol/l umol/l μmol/kg umol/kg μm um μeq/l ueq/l mmol/l mm meq/l mol/l"
   for unit in "{weights} {moles}".words() { expect split(unit) == (unit, none) }
 }
 
