@@ -94,17 +94,17 @@ mg/L, it's 0.004 to 0.005. These units are known, and `u` may stand for `µ`:
 
 | Size | Weights | Moles |
 |-|-|-|
-| A millionth | ppb, µg/L | µmol/L, µmol/kg, µM |
+| A millionth | ppb, µg/L | µmol/L, µmol/kg, µM, µeq/L |
 | A thousandth | ppm, mg/L, mg/kg | mmol/L, mM, meq/L |
 | One | g/L | mol/L |
 
 A unit that names a basis needs its own row, but is checked without the basis, so `mg-N/L`, `mgN/L`
 and `mg/L(N)` are checked as `mg/L`.
 
-Any other unit, or none, is taken for a weight unless it has `mol` in it. Its size is unknown, so it
-can only be compared with itself. Where that leaves a row unchecked, it's compared with each row
-whose `unit` can be compared with its own: either factor, divided by the other, has to be in the range
-between those two. So `NO3-N` in gpg needs 4 to 5 times the factor of `NO3` in gpg.
+Any other unit, or none, is taken for a weight unless it's `nM` or has `mol` in it. Its size is
+unknown, so it can only be compared with itself. Where that leaves a row unchecked, it's compared with
+each row whose `unit` can be compared with its own: either factor, divided by the other, has to be in
+the range between those two. So `NO3-N` in gpg needs 4 to 5 times the factor of `NO3` in gpg.
 
 A row from one basis to the other, whose two units can't be compared, needs a companion: a row
 labeled with the output's basis, whose `unit` can be compared with its own. It may be anywhere in the

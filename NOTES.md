@@ -5,8 +5,10 @@
   bare `nitrate` is unclear. Someone who writes `NO3` for a kit that counts nitrogen gets numbers
   that are 4.4 times too low, and no program could tell. Comments aren't read, so that includes
   `NO3 5 ppm # as N`.
-- **Should `nM` and `µeq/L` count moles?** They're taken for weights, so the right factor in
-  `NO3-N,nM,1,NO3,nM` is refused: write `nmol/L`.
+- **Can `nM` be compared with `nmol/L`?** It isn't. Like `nmol/L`, it counts moles and can be compared
+  only with itself, so `NO3-N,nM,1,NO3,nmol/L` needs a companion in `nM`.
+- **Should other mole units be known?** `pM`, `neq/L` and the like are taken for weights, so the right
+  factor in `NO3-N,pM,1,NO3,pM` is refused, with a demand for a wrong one: write `pmol/L`.
 - **Does `# # 2027-01-04 Pond` begin with a date?** It's taken to, since an editor writes that for a
   heading that's commented out twice. So `#` signs and spaces may come in any order before the date.
 

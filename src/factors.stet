@@ -178,8 +178,8 @@ pub proof fn nitrogen_never_passes_for_ion(factors: Table, ion: Reading, nitroge
 }
 
 spec fn is_same_weight(a: Str, b: Str) -> Bool {
-  (a == b and not a.contains("mol") and a is not "mm" | "μm" | "um" | "meq/l")
-    or (a is "ppm" | "mg/l" and b is "ppm" | "mg/l")
+  spec is_molar = a.contains("mol") or a is "mm" | "μm" | "um" | "nm" | "meq/l" | "μeq/l" | "ueq/l"
+  (a == b and not is_molar) or (a is "ppm" | "mg/l" and b is "ppm" | "mg/l")
 }
 
 // Whatever the table, a row between known units keeps the amount of nitrate to within 15%. Taking

@@ -26,7 +26,7 @@ type Prefix = micro | milli | whole
 // Units are in lower case here, so "mm" is mM.
 table prefix_of(unit: Str) -> Prefix? {
   "ppb" or "μg/l" or "ug/l" => :micro
-  "μmol/l" or "umol/l" or "μmol/kg" or "umol/kg" or "μm" or "um" => :micro
+  "μmol/l" or "umol/l" or "μmol/kg" or "umol/kg" or "μm" or "um" or "μeq/l" or "ueq/l" => :micro
   "ppm" or "mg/l" or "mg/kg" or "mmol/l" or "mm" or "meq/l" => :milli
   "g/l" or "mol/l"          => :whole
   else                      => none
@@ -43,7 +43,9 @@ table millionths_between(from: Prefix, to: Prefix) -> Int {
 }
 
 // Any other unit is taken for a weight, since that's where the two kinds can be confused.
-fn counts_moles(unit: Str) -> Bool { unit.contains("mol") or unit is "mm" | "μm" | "um" | "meq/l" }
+fn counts_moles(unit: Str) -> Bool {
+  unit.contains("mol") or unit is "mm" | "μm" | "um" | "nm" | "meq/l" | "μeq/l" | "ueq/l"
+}
 
 fn measure_of(quantity: Quantity) -> Measure? {
   :nitrate(basis) = quantity.label else return none
