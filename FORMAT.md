@@ -50,7 +50,8 @@ up to 9 decimals. `ND` gives no limit to keep, so it's reported: write `<` and t
 | Unclear | `nitrate`, and any other label with `nitrat` or `NO3` in it, such as `NO3-N as NO3` |
 
 `as nitrogen` and `as NO3-N` mean `as N`, and `as` may repeat the basis that a label already has. An
-unclear reading is reported and left unconverted, whatever the table says.
+unclear reading is reported and left unconverted, whatever the table says. A comment never gives a
+basis, so `NO3 5 ppm # as N` is the whole ion.
 
 A unit may repeat its label's basis, as in `NO3-N 5 mg-N/L`. If it names the other, as in
 `NO3 5 mg-N/L`, the reading is unclear. A unit names nitrogen if it has `nitrogen` in it, or an `N`

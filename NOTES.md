@@ -1,10 +1,6 @@
 # Notes
 
 ## Open questions
-- **Is a bare `NO3` clear enough?** It's taken as the whole ion, since that is the ion's formula. A
-  bare `nitrate` is unclear. Someone who writes `NO3` for a kit that counts nitrogen gets numbers
-  that are 4.4 times too low, and no program could tell. Comments aren't read, so that includes
-  `NO3 5 ppm # as N`.
 - **Can `nM` be compared with `nmol/L`?** It isn't. Like `nmol/L`, it counts moles and can be compared
   only with itself, so `NO3-N,nM,1,NO3,nmol/L` needs a companion in `nM`.
 - **Should other mole units be known?** `pM`, `neq/L` and the like are taken for weights, so the right
