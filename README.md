@@ -51,9 +51,10 @@ These hold for every diary and table, on a run that doesn't crash or run out of 
   the table is read.
 
 **Writing:**
-- Each line that's classed as a reading gets one row, in order, under the nearest heading above it.
-  The row has that line's conversion, or else its problem and no numbers. A heading that can't be
-  read gets a row too, and only blank lines and comments are ignored.
+- Each line that's classed as a reading gets one row, in order, under the nearest heading above it,
+  or under none if that one can't be read or is commented out. The row has that line's conversion, or
+  else its problem and no numbers. A heading that can't be read gets a row too, and only blank lines
+  and comments are ignored.
 - No reading takes its date and tank from above a line that has a date before its first `#`, or from
   above an unindented comment with only `#` signs, spaces and tabs before a date.
 - Standard output reads back as CSV, with the header and just those rows, whatever their cells hold.
