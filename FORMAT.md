@@ -19,7 +19,7 @@ A line is taken for a heading if it isn't indented, begins with a digit, or has 
 its first `#`. If it can't be read, it's reported, and so are the readings under it: they're never
 filed under the tank above. A heading with no readings is reported too.
 
-An unindented comment that begins with a date, after its `#` signs and any spaces, ends the entry
+An unindented comment that begins with a date, after `#` signs and spaces in any order, ends the entry
 above. It has no row, and the readings after it are reported, up to the next heading. So to leave an
 entry out, comment out its readings too. No other comment or unreadable line ends an entry.
 
@@ -40,7 +40,8 @@ either, and `NO₃` is `NO3`. `nitrate 5 ppm as N` is the same as `nitrate as N 
 | `>160` | past the last color on the card |
 
 A number has a decimal point or none, and no sign, comma or exponent. It can be up to 9 billion, with
-up to 9 decimals. `ND` gives no limit to keep, so it's reported: write `<` and the kit's limit.
+up to 9 decimals. `ND` gives no limit to keep, so it's reported: write `<` and the kit's limit, or
+describe the kit in a [file of kits](#the-kits), which also lets a reading leave out its unit and basis.
 
 ## The two kinds of nitrate
 | Basis | Labels |
@@ -106,6 +107,8 @@ Any other unit, or none, is taken for a weight unless it's `nM` or has `mol` in 
 unknown, so it can only be compared with itself. Where that leaves a row unchecked, it's compared with
 each row whose `unit` can be compared with its own: either factor, divided by the other, has to be in
 the range between those two. So `NO3-N` in gpg needs 4 to 5 times the factor of `NO3` in gpg.
+Likewise `nM` isn't compared with `nmol/L`. `pM` and `neq/L` are taken for weights, so write `pmol/L`
+and `nmol/L`.
 
 A row from one basis to the other, whose two units can't be compared, needs a companion: a row
 labeled with the output's basis, whose `unit` can be compared with its own. It may be anywhere in the
@@ -116,6 +119,46 @@ second:
     NO3,gpg,17.118,NO3,mg/L
 
 A row that keeps its basis needs no companion. If nothing can be compared with it, it's trusted.
+
+# The kits
+With `--kits KITS`, you describe each test kit once, and the diary can say just `nitrate 10` or
+`ammonia 0`. KITS is a CSV file that's read as the table of factors is, with these six columns first.
+
+    kit,label,unit,lowest,tank,since
+    API,NO3,ppm,5,,2026-01-01
+    Hach,NO3-N,mg/L,0.5,,2027-01-01
+    shop,NO3,ppm,,,
+
+A row says how one kit reads one test. Its test is its label, but all nitrate is one test. `lowest` is
+the detection limit, in the row's unit. A row with a `since` is dated. Names, labels, units and tanks
+match whatever their case, and runs of spaces count as one.
+
+The whole file is refused if:
+- a kit's name isn't one word, or has `[`, `]` or `#` in it.
+- the table of factors has no row for a row's label and unit.
+- `lowest` is neither blank nor a number above 0, `since` is neither blank nor a real date, or an
+  undated row has a tank.
+- two dated rows for one test have the same `since`, and the same tank or none.
+- one kit's rows for one test differ in basis, unit or `lowest`.
+- of two dated rows for one test, only one has a tank. Otherwise a misspelled tank would silently get
+  the wrong kit.
+
+## Which kit
+A reading may name its kit in its last word before any comment, as in `nitrate 5 [shop]`. That kit's
+row for the test is used, whatever its tank and date. If there's none, the reading is `unknown_kit`.
+
+Any other reading uses, of its test's dated rows that have its tank or no tank, the one with the latest
+`since` on or before its date. If there's none, it's treated as it would be without `--kits`.
+
+## What the kit does
+- A bare `nitrate` or `nitrates` takes the kit's basis. Other unclear labels stay unclear, and a
+  reading whose label or unit contradicts its kit's basis is `unclear_basis` too.
+- A reading with no unit takes the kit's. One in another unit is converted if the table gives both
+  units the same factor, as with ppm and mg/L. It's `wrong_unit` if the factors differ, and `no_factor`
+  if its own is missing.
+- `ND`, in any case, may stand for the value. It, and any single number under `lowest`, zero included,
+  is converted as if it were `<` and that limit. The limit itself is exact, and a written bound or
+  range stays as written. With no `lowest` to use, `ND` is `bad_reading`, and a number stays exact.
 
 # The output
 There's a row for each reading, and for each heading with a problem, in the diary's order.
@@ -128,8 +171,9 @@ There's a row for each reading, and for each heading with a problem, in the diar
 | `kind` | `exact`, `below`, `range` or `above` |
 | `value` | the number, only for `exact` |
 | `low`, `high` | both ends of a `range`, only `high` for `below`, and only `low` for `above` |
-| `problem` | `unclear_basis`, `no_factor`, `bad_reading`, `bad_heading`, `no_heading` or `no_readings` |
+| `problem` | `unclear_basis`, `no_factor`, `bad_reading`, `bad_heading`, `no_heading`, `no_readings`, `unknown_kit` or `wrong_unit` |
+| `kit` | the kit's name, as the row that was used spells it. It's the last column, and only there with `--kits` |
 
-A row with a problem has no test, kind, numbers or unit. Numbers are exact products and are never
+A row with a problem has no test, kind, numbers, unit or kit. Numbers are exact products and are never
 rounded, so they may show more digits than the kit can tell. A cell that a spreadsheet would run as a
 formula gets a `'` in front.
