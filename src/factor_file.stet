@@ -1,25 +1,38 @@
 // Reads the table of conversion factors from CSV.
-import csv
 import unicode
 import ./factors { Caption, Conversion, RowError, Table }
-import ./plain_text
 import ./quantity { Quantity }
+import ./sheet { SheetError }
 import ./value { Factor }
-
-pub data TableError { line: Int, message: Text }
 
 const columns: List<Text> = ["label", "unit", "multiply_by", "to_label", "to_unit"]
 
-type CellError = wrong_cell_count | no_label | number_for_label | unit_has_spaces | bad_factor
+type CellError = no_label | number_for_label | unit_has_spaces | bad_factor
 
 // One bad row refuses the whole table, since nothing should be converted by a table in doubt.
 pub fn parse(text: Str) -> Table {
   claim if succeeds { has_true_captions(result) }
   claim if succeeds { result.checks_each_change_of_basis() }
 
-  read_rows(plain_text.normalize(text)) catch csv.ParseError(e) {
-    fail TableError { line: e.line, message: "{e.kind.message()}" }
+  var conversions = Table(), row_lines = List<Int>()
+  sheet.for_each_row(text, columns, (line, cells) => {
+    conversions.add(parse_row(cells)) catch e {
+      message = match e {
+        CellError(error) => cell_message(error)
+        RowError(error) => row_message(error)
+      }
+
+      fail SheetError { line, message }
+    }
+
+    row_lines.push(line)
+  })
+
+  if conversions.find_unchecked_row() is some(at) {
+    fail SheetError { line: row_lines[at], message: unchecked_message(conversions.rows[at]) }
   }
+
+  conversions
 }
 
 // The table's checks go by a row's target, while the output shows its caption.
@@ -27,45 +40,7 @@ spec fn has_true_captions(conversions: Table) -> Bool {
   every row in conversions.rows { row.target == Quantity(row.caption.label, row.caption.unit) }
 }
 
-fn read_rows(text: Str) -> Table {
-  claim if succeeds { has_true_captions(result) }
-  claim if succeeds { result.checks_each_change_of_basis() }
-
-  var reader = csv.reader(text, ',')
-  header: List<Text> = if reader.next() { trimmed(reader.row) } else { [] }
-  if header.first_items(columns.size) != columns {
-    fail TableError {
-      line: reader.line,
-      message: "the header has to begin with {columns.join(",")}",
-    }
-  }
-
-  var conversions = Table(), row_lines = List<Int>()
-  while reader.next() {
-    cells = trimmed(reader.row)
-    if cells.all(cell => cell.is_empty()) { continue }  // A spreadsheet saves a blank row this way.
-    conversions.add(parse_row(cells, header.size)) catch e {
-      message = match e {
-        CellError(error) => cell_message(error)
-        RowError(error) => row_message(error)
-      }
-
-      fail TableError { line: reader.line, message }
-    }
-
-    row_lines.push(reader.line)
-  }
-
-  if conversions.find_unchecked_row() is some(at) {
-    fail TableError { line: row_lines[at], message: unchecked_message(conversions.rows[at]) }
-  }
-
-  conversions
-}
-
-fn trimmed(cells: [Text]) -> List<Text> { cells.map(cell => Text(unicode.trim(cell))) }
-
-fn parse_row(cells: [Text], column_count: Int) -> Conversion {
+fn parse_row(cells: [Text]) -> Conversion {
   claim if succeeds {
     cells is [label, unit, multiply_by, to_label, to_unit, ..]
       and result.source == Quantity(label, unit)
@@ -74,12 +49,11 @@ fn parse_row(cells: [Text], column_count: Int) -> Conversion {
       and result.caption == Caption { label: to_label, unit: to_unit }
   }
 
-  // A decimal comma would shift the cells that follow it.
-  if cells.size != column_count { fail CellError.wrong_cell_count }
   [label, unit, multiply_by, to_label, to_unit, ..] = cells else panic("a row fills the header")
   if label.is_empty() or to_label.is_empty() { fail CellError.no_label }
 
-  // If the row also leaves out its note, the count is right, and the decimals land here.
+  // If a row has a decimal comma and leaves out its note, it has enough cells, and the decimals
+  // land here.
   if to_label.bytes.all(byte => byte is '0'..='9' | '.') { fail CellError.number_for_label }
 
   // Otherwise "mg/L as N" could state a basis where the table's checks don't look for one.
@@ -97,7 +71,6 @@ fn parse_row(cells: [Text], column_count: Int) -> Conversion {
 }
 
 table cell_message(error: CellError) -> Text {
-  :wrong_cell_count => "a row needs as many cells as the header"
   :no_label         => "a row needs a label and a to_label"
   :number_for_label => "to_label is a number: write multiply_by with a point, and no comma"
   :unit_has_spaces  => "a unit is one word, and a basis such as \"as N\" goes in the label"

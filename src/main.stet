@@ -6,6 +6,7 @@ import ./diary
 import ./factor_file
 import ./factors { Table }
 import ./report
+import ./sheet { SheetError }
 
 // Converts an aquarium test diary to CSV, on standard output. Exits with 1 if any line was left
 // unconverted, and lists those lines on standard error.
@@ -28,7 +29,7 @@ fn read_text(path: Path?, name: Str) -> Text {
 }
 
 fn read_table(file: cli.File) -> Table {
-  factor_file.parse(read_text(file.path(), file.text())) catch factor_file.TableError(e) {
+  factor_file.parse(read_text(file.path(), file.text())) catch SheetError(e) {
     fail BadInput { message: "{file.text()}:{e.line}: {e.message}" }
   }
 }
