@@ -109,6 +109,10 @@ pub fn Table.find_unchecked_row(self) -> Int? {
   )
 }
 
+pub fn Table.factor_of(self, quantity: Quantity) -> Factor? {
+  @rows.first_where(row => row.source == quantity)?.factor
+}
+
 pub fn Table.convert(self, reading: Reading) -> Converted {
   // A reading is converted whenever the table has its label and unit, and by that row.
   claim succeeds == @rows.any(row => row.source == reading.quantity)

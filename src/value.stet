@@ -4,6 +4,7 @@
 pub type NinePlaces = Decimal(9)
 pub type Amount = NinePlaces where it >= 0
 pub type Factor = NinePlaces where it > 0
+pub type Limit = NinePlaces where it > 0  // the least that a kit can detect
 
 // An Amount times a Factor, with all 18 of its decimal places. It always fits.
 pub data Product { units: i128 } where units >= 0
