@@ -92,7 +92,7 @@ fn parse_heading(line: Str) -> Heading? {
 // none.
 spec fn is_outcome_of(outcome: Outcome, line: Str, heading: Heading?, conversions: Table) -> Bool {
   if reading.parse(line) returns parsed {
-    if parsed.quantity.label is :unclear_nitrate {
+    if parsed.quantity.label is :bare_nitrate | :unclear_nitrate {
       outcome is :reported(:unclear_basis)
     } else if not conversions.has_factor(parsed.quantity) {
       outcome is :reported(:no_factor)

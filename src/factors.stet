@@ -41,9 +41,7 @@ fn Conversion.flaw(self) -> RowError? {
     return :changes_scale
   }
 
-  if @source.label is :unclear_nitrate or @target.label is :unclear_nitrate {
-    return :unclear_label
-  }
+  if @source.label.is_unclear() or @target.label.is_unclear() { return :unclear_label }
 
   if (@source.label is :nitrate(_)) != (@target.label is :nitrate(_)) { return :changes_test }
   if @source == @target and @factor != 1 { return :changes_itself }
@@ -124,9 +122,10 @@ pub fn Table.convert(self, reading: Reading) -> Converted {
     }
   }
 
-  claim (fails Unconverted.unclear_basis) == (reading.quantity.label is :unclear_nitrate)
+  claim (fails Unconverted.unclear_basis)
+    == (reading.quantity.label is :bare_nitrate | :unclear_nitrate)
 
-  if reading.quantity.label is :unclear_nitrate { fail Unconverted.unclear_basis }
+  if reading.quantity.label.is_unclear() { fail Unconverted.unclear_basis }
   row = @rows.first_where(row => row.source == reading.quantity) else fail Unconverted.no_factor
   Converted {
     quantity: row.target,

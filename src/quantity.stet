@@ -3,7 +3,12 @@ import unicode
 import ./unit_basis
 
 pub type Basis = ion | nitrogen
-pub type Label = nitrate(Basis) | unclear_nitrate | other(Text)
+
+pub type Label =
+  | nitrate(Basis)
+  | bare_nitrate  // unclear, unless a kit gives its basis
+  | unclear_nitrate
+  | other(Text)
 
 // Its texts are normalized, so two spellings of one quantity are equal. The unit may be empty.
 pub data Quantity {
@@ -49,9 +54,11 @@ fn name_as(label: Str, basis: Str) -> Text {
   if is_repeat { name } else { name + " as " + word }
 }
 
-// Nitrate is one test, whatever its basis.
+pub fn Label.is_unclear(self) -> Bool { self is :bare_nitrate | :unclear_nitrate }
+
+// Nitrate is one test, whatever its basis, and whether or not that's clear.
 pub fn Label.is_same_test(self, other: Label) -> Bool {
-  self == other or (self is :nitrate(_) and other is :nitrate(_))
+  self == other or (self is not :other(_) and other is not :other(_))
 }
 
 // Ignores case and spacing, and turns subscripts into digits, as in NO₃.
@@ -86,6 +93,7 @@ fn classify(label: Str) -> Label {
   claim is_class_of(result, label)
 
   if stated_basis(label) is some(basis) { return :nitrate(basis) }
+  if label is "nitrate" | "nitrates" { return :bare_nitrate }
   if label.contains("nitrat") or label.contains("no3") { return :unclear_nitrate }
   :other(label)
 }
@@ -98,18 +106,20 @@ spec fn is_quantity_of(quantity: Quantity, label: Str, unit: Str) -> Bool {
   quantity.unit == unit and quantity.bare_unit == bare_unit and match quantity.label {
     :nitrate(_) => is_class_of(quantity.label, label) and not is_disputed
     :unclear_nitrate => is_class_of(quantity.label, label) or is_disputed
-    :other(_) => is_class_of(quantity.label, label)
+    :bare_nitrate | :other(_) => is_class_of(quantity.label, label)
   }
 }
 
 // Whatever mentions nitrate is never taken for another test, whose factors aren't checked.
 spec fn is_class_of(class: Label, label: Str) -> Bool {
   spec mentions_nitrate = label.contains("nitrat") or label.contains("no3")
+  spec is_bare = label is "nitrate" | "nitrates"
   match class {
     :nitrate(:ion) => is_ion_label(label)
     :nitrate(:nitrogen) => is_nitrogen_label(label)
+    :bare_nitrate => is_bare
     :unclear_nitrate =>
-      mentions_nitrate and not is_ion_label(label) and not is_nitrogen_label(label)
+      mentions_nitrate and not is_bare and not is_ion_label(label) and not is_nitrogen_label(label)
     :other(name) => name == label and not mentions_nitrate
   }
 }

@@ -16,8 +16,12 @@ test "a basis may be stated twice, if both agree" {
   expect label_of(each("nitrate ion as N", "nitrate-N as NO3")) == :unclear_nitrate
 }
 
+test "nitrate by itself is bare" {
+  expect label_of(each("nitrate", "Nitrates")) == :bare_nitrate
+}
+
 test "any other mention of nitrate is unclear" {
-  label = each("nitrate", "Nitrates", "NO3 (N)", "NO3?", "NO3 N", "NO3-N as NO3", "NO2+NO3")
+  label = each("nitrat", "nitrates as N", "NO3 (N)", "NO3?", "NO3 N", "NO3-N as NO3", "NO2+NO3")
   expect label_of(label) == :unclear_nitrate
 }
 
@@ -45,7 +49,7 @@ table Sample     | typed: Str                  | class: Label {
   ion_in_words   | "nitrate ion as no3"        | :nitrate(:ion)
   formula_as_n   | "no3 as n"                  | :nitrate(:nitrogen)
   nitrogen_twice | "nitrate-nitrogen as no3-n" | :nitrate(:nitrogen)
-  bare           | "nitrate"                   | :unclear_nitrate
+  bare           | "nitrate"                   | :bare_nitrate
   contradiction  | "no3-n as no3"              | :unclear_nitrate
 }
 
@@ -63,7 +67,7 @@ test "nitrite isn't nitrate" {
   expect label_of("Nitrite") == :other("nitrite")
   expect label_of("NO2-N") == :other("no2-n")
   expect not label_of("NO2").is_same_test(label_of("NO3"))
-  expect label_of("NO3-N").is_same_test(label_of("NO3"))
+  expect label_of(each("NO3-N", "nitrate", "NO3 (N)")).is_same_test(label_of("NO3"))
 }
 
 test "a unit's case doesn't matter, and nor does which mu was typed" {

@@ -22,13 +22,16 @@ test "the basis may follow both the label and the unit" {
 }
 
 test "a basis that's missing, unknown or contradicted is unclear" {
-  line = each("nitrate 5 ppm", "NO3 5 ppm as ?", "NO3-N 5 ppm as NO3", "nitrate as NO3 5 ppm as N")
+  expect parse("nitrate 5 ppm").quantity.label == :bare_nitrate
+
+  line = each("NO3 5 ppm as ?", "NO3-N 5 ppm as NO3", "nitrate as NO3 5 ppm as N")
   expect parse(line).quantity.label == :unclear_nitrate
 }
 
 test "a unit can't name the other basis" {
-  line = each("NO3 5 mg-N/L", "NO3-N 5 mgNO3/L", "nitrate 5 ppm-N as NO3", "nitrate 5 mg-N/L")
+  line = each("NO3 5 mg-N/L", "NO3-N 5 mgNO3/L", "nitrate 5 ppm-N as NO3")
   expect parse(line).quantity.label == :unclear_nitrate
+  expect parse("nitrate 5 mg-N/L").quantity.label == :bare_nitrate
   expect parse(each("NO3-N 5 mg-N/L", "NO3 5 mg-N/L as N")).quantity.label == :nitrate(:nitrogen)
   expect parse("NO2 5 mg-N/L").quantity.label == :other("no2")
 }
