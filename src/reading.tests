@@ -63,3 +63,42 @@ test "a reading needs a label and a number" {
   expect parse("<5 ppm") fails ReadingError.no_label
   expect parse(each("NO3", "NO3 ND", "NO3 -5 ppm", "NO3 ≤5 ppm")) fails ReadingError.no_value
 }
+
+test "a kit is named by the last word before any comment" {
+  expect parse_shorthand(each("nitrate 5 [Shop]", "nitrate: 5\u{a0}[Shop]# [API]"))
+    == Shorthand { quantity: Quantity("nitrate", ""), value: :exact(5), kit_name: "Shop" }
+  expect parse_shorthand("nitrate <5 ppm as N [API]")
+    == Shorthand { quantity: Quantity("NO3-N", "ppm"), value: :below(5), kit_name: "API" }
+}
+
+test "brackets anywhere else name no kit" {
+  line = each("pH 7 # [API]", "pH [API] 7", "pH 7[API]", "pH 7 [API", "pH 7 API]")
+  expect parse_shorthand(line).kit_name is none
+  expect parse_shorthand(
+    each("NO3 5 [API] ppm", "NO3 5 [Red Sea]", "NO3 5 ppm [API] [shop]")
+  ) fails ReadingError.extra_words
+}
+
+test "ND may stand for the value" {
+  nd = each("ND", "nd", "Nd", "nD")
+  expect parse_shorthand("free chlorine: {nd}")
+    == Shorthand { quantity: Quantity("free chlorine", ""), value: none, kit_name: none }
+  expect parse_shorthand("nitrate {nd} mg/L as N [Hach]")
+    == Shorthand { quantity: Quantity("NO3-N", "mg/L"), value: none, kit_name: "Hach" }
+}
+
+test "ND is a whole word, with a label before it and no stray word after" {
+  expect parse_shorthand(
+    each("NO3 NDppm", "NO3 ND-5", "NO3 [ND]", "[API]", "")
+  ) fails ReadingError.no_value
+  expect parse_shorthand("ND ppm") fails ReadingError.no_label
+  expect parse_shorthand("NO3 ND ppm N") fails ReadingError.extra_words
+}
+
+test "neodymium is still a label" {
+  label = each("Nd", "dissolved Nd")
+  expect parse_shorthand("{label} 5 ppb")
+    == Shorthand { quantity: Quantity(label, "ppb"), value: :exact(5), kit_name: none }
+  expect parse_shorthand("{label} ND ppb")
+    == Shorthand { quantity: Quantity(label, "ppb"), value: none, kit_name: none }
+}
