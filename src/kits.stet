@@ -1,8 +1,10 @@
-// The user's test kits.
+// The user's test kits: which of them took a reading, and what it adds to that reading.
 import time
 import unicode
-import ./quantity { Quantity }
-import ./value { Limit }
+import ./factors { Table, Unconverted }
+import ./quantity { Label, Quantity }
+import ./reading { Reading, Shorthand }
+import ./value { Limit, Measured }
 
 // A kit's or a tank's name, in a form that ignores case and spacing.
 pub type Name { key: Text }
@@ -27,6 +29,9 @@ pub type Kits { pub readonly rows: List<Kit> = [] }
 // Why two rows can't both be right.
 pub type Clash = kit_differs | same_start | one_has_tank
 
+// Why a reading doesn't fit the kits.
+pub type KitError = unknown_kit | no_limit | other_basis | wrong_unit
+
 fn clash(a: Kit, b: Kit) -> Clash? {
   if not a.quantity.label.is_same_test(b.quantity.label) { return none }
   if a.name == b.name and (a.quantity != b.quantity or a.lowest != b.lowest) { return :kit_differs }
@@ -48,4 +53,51 @@ pub fn Kits.add(edit self, take row: Kit) {
   }
 
   @rows.push(row)
+}
+
+// A kit's rows for one test read it in the same way, so the first will do.
+pub fn Kits.named(self, name: Name, label: Label) -> read Kit? {
+  @rows.first_where(row => row.name == name and row.quantity.label.is_same_test(label))
+}
+
+// The kit that was last brought into use for this test and tank, as of the date.
+pub fn Kits.in_use(self, label: Label, date: time.Date, tank: Name) -> read Kit? {
+  var latest: read Kit? = none
+  for row in @rows {
+    since = row.since else continue
+    if since > date or not row.quantity.label.is_same_test(label) { continue }
+    if row.tank is some(own) and own != tank { continue }
+    if latest?.since is some(later) and later > since { continue }
+    latest = row
+  }
+
+  latest
+}
+
+// Writes out in full a reading of this kit's test.
+pub fn Kit.complete(self, written: Shorthand, conversions: Table) -> Reading {
+  measured = @with_limit(written.value) else fail KitError.no_limit
+  quantity = @fill_in(written.quantity)
+
+  // The limit is in the kit's unit, so it says nothing of a number in a unit of another size.
+  factor = conversions.factor_of(quantity) else fail Unconverted.no_factor
+  if conversions.factor_of(@quantity) != factor { fail KitError.wrong_unit }
+  Reading { quantity, value: measured }
+}
+
+// Takes none for ND, and gives it back if there's no limit to put in its place.
+fn Kit.with_limit(self, written: Measured?) -> Measured? {
+  lowest = @lowest else return written
+  match written {
+    none => :below(lowest)
+    some(:exact(number)) if number < lowest => :below(lowest)
+    some(_) => written
+  }
+}
+
+fn Kit.fill_in(self, written: Quantity) -> Quantity {
+  if written.label is :unclear_nitrate { fail Unconverted.unclear_basis }
+  quantity = written.or_else(@quantity)
+  if quantity.label != @quantity.label { fail KitError.other_basis }
+  quantity
 }

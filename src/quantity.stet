@@ -40,6 +40,12 @@ pub fn Quantity.with_basis(label: Str, basis: Str, unit: Str) -> Quantity {
   in_unit(classify(name_as(label, basis)), normalize(unit))
 }
 
+// Takes a missing unit, and the basis of a bare nitrate, from `usual`.
+pub fn Quantity.or_else(self, usual: Quantity) -> Quantity {
+  label = if @label is :bare_nitrate { usual.label } else { @label }
+  in_unit(label, if @unit.is_empty() { usual.unit } else { @unit })
+}
+
 // "NO3" in mg-N/L says both things at once.
 fn in_unit(label: Label, unit: Str) -> Quantity {
   (bare_unit, basis) = unit_basis.split(unit)
