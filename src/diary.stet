@@ -2,8 +2,9 @@
 import time
 import unicode
 import ./factors { Converted, Table, Unconverted }
+import ./kits { Kit, KitError, Kits, Name }
 import ./plain_text
-import ./reading { ReadingError }
+import ./reading { Reading, ReadingError, Shorthand }
 import ./value { ValueError }
 
 pub data Heading { date: time.Date, tank: Text }
@@ -13,11 +14,12 @@ pub type Problem =
   | no_factor
   | bad_reading(ReadingError)
   | bad_value(ValueError)
+  | bad_for_kit(KitError)
   | bad_heading
   | no_heading
   | no_readings
 
-pub type Outcome = converted(Converted) | reported(Problem)
+pub type Outcome = converted(Converted, kit: Text?) | reported(Problem)
 
 // What became of one line of the diary.
 pub data Record { line: Int, heading: Heading?, original: Text, outcome: Outcome }
@@ -90,7 +92,23 @@ fn parse_heading(line: Str) -> Heading? {
 
 // What has to become of a reading: it's the table's conversion of this line, or says why there's
 // none.
-spec fn is_outcome_of(outcome: Outcome, line: Str, heading: Heading?, conversions: Table) -> Bool {
+spec fn is_outcome_of(
+  outcome: Outcome,
+  line: Str,
+  heading: Heading?,
+  conversions: Table,
+  kits: Kits?,
+) -> Bool {
+  kits is not none or is_plain_outcome_of(outcome, line, heading, conversions)
+}
+
+// This is all that happens with no kit.
+spec fn is_plain_outcome_of(
+  outcome: Outcome,
+  line: Str,
+  heading: Heading?,
+  conversions: Table,
+) -> Bool {
   if reading.parse(line) returns parsed {
     if parsed.quantity.label is :bare_nitrate | :unclear_nitrate {
       outcome is :reported(:unclear_basis)
@@ -99,27 +117,60 @@ spec fn is_outcome_of(outcome: Outcome, line: Str, heading: Heading?, conversion
     } else if heading is none {
       outcome is :reported(:no_heading)
     } else {
-      conversions.convert(parsed) returns expected and outcome == :converted(expected)
+      conversions.convert(parsed) returns expected and outcome == :converted(expected, none)
     }
   } else {
     outcome is :reported(:bad_reading(_) | :bad_value(_))
   }
 }
 
-fn convert_line(line: Str, heading: Heading?, conversions: Table) -> Outcome {
+fn convert_line(line: Str, heading: Heading?, conversions: Table, kits: Kits?) -> Outcome {
   claim if heading is none { result is :reported(_) }
-  claim is_outcome_of(result, line, heading, conversions)
+  claim is_outcome_of(result, line, heading, conversions, kits)
 
-  converted = conversions.convert(reading.parse(line)) catch e {
+  outcome: Outcome = {
+    (parsed, kit) = read_in_full(line, heading, conversions, kits)
+    :converted(conversions.convert(parsed), kit?.spelling)
+  } catch e {
     return :reported(match e {
       ReadingError(error) => :bad_reading(error)
       ValueError(error) => :bad_value(error)
+      KitError(error) => :bad_for_kit(error)
       Unconverted(:unclear_basis) => :unclear_basis
       Unconverted(:no_factor) => :no_factor
     })
   }
 
-  if heading is none { :reported(:no_heading) } else { :converted(converted) }
+  if heading is none { :reported(:no_heading) } else { outcome }
+}
+
+// Returns the reading with all that its kit adds, and that kit.
+fn read_in_full(
+  line: Str,
+  heading: Heading?,
+  conversions: Table,
+  kits: Kits?,
+) -> (Reading, read Kit?) {
+  described = kits else return (reading.parse(line), none)
+  written = reading.parse_shorthand(line)
+  if kit_for(written, heading, described) is some(kit) {
+    return (kit.complete(written, conversions), kit)
+  }
+
+  measured = written.value else fail ReadingError.no_value
+  (Reading { quantity: written.quantity, value: measured }, none)
+}
+
+fn kit_for(written: Shorthand, heading: Heading?, kits: Kits) -> read Kit? {
+  from kits
+
+  label = written.quantity.label
+  if written.kit_name is some(name) {
+    return kits.named(Name(name), label) else fail KitError.unknown_kit
+  }
+
+  Heading { date, tank } = try heading
+  kits.in_use(label, date, Name(tank))
 }
 
 fn starts_with_reading(lines: [Str]) -> Bool {
@@ -127,11 +178,11 @@ fn starts_with_reading(lines: [Str]) -> Bool {
 }
 
 // Returns a record for each reading, and for each heading that has a problem, in the diary's order.
-pub fn convert(text: Str, conversions: Table) -> List<Record> {
+pub fn convert(text: Str, conversions: Table, kits: Kits? = none) -> List<Record> {
   // This passes the claims of `convert_lines` on to the command.
-  claim result == convert_lines(plain_text.normalize(text).lines(), conversions)
+  claim result == convert_lines(plain_text.normalize(text).lines(), conversions, kits)
 
-  convert_lines(plain_text.normalize(text).lines(), conversions)
+  convert_lines(plain_text.normalize(text).lines(), conversions, kits)
 }
 
 // The heading in force after the first `count` lines. It's none if the last one couldn't be read,
@@ -161,17 +212,17 @@ spec fn is_dated(line: [u8]) -> Bool {
   }
 }
 
-spec fn is_record_of(record: Record, lines: [Str], conversions: Table) -> Bool {
+spec fn is_record_of(record: Record, lines: [Str], conversions: Table, kits: Kits?) -> Bool {
   if not (1 <= record.line <= lines.size) { return false }
   line = lines[record.line - 1]
   record.original == unicode.trim(line) and match kind_of(line) {
     :ignored | :commented_heading => false
-    :reading => is_outcome_of(record.outcome, line, record.heading, conversions)
+    :reading => is_outcome_of(record.outcome, line, record.heading, conversions, kits)
     :heading => record.outcome is :reported(:bad_heading | :no_readings)
   }
 }
 
-fn convert_lines(lines: [Str], conversions: Table) -> List<Record> {
+fn convert_lines(lines: [Str], conversions: Table, kits: Kits?) -> List<Record> {
   // No reading is lost or listed twice, and each is filed under the nearest heading above it.
   claim every i in 0..lines.size {
     if kind_of(lines[i]) == :reading {
@@ -190,7 +241,7 @@ fn convert_lines(lines: [Str], conversions: Table) -> List<Record> {
   }
 
   // Each record comes from its own line.
-  claim every record in result { is_record_of(record, lines, conversions) }
+  claim every record in result { is_record_of(record, lines, conversions, kits) }
 
   // What might be a misplaced reading is never passed over in silence.
   claim every i in 0..lines.size {
@@ -212,7 +263,7 @@ fn convert_lines(lines: [Str], conversions: Table) -> List<Record> {
         heading = none
         continue
       }
-      :reading => convert_line(line, heading, conversions)
+      :reading => convert_line(line, heading, conversions, kits)
       :heading => {
         heading = parse_heading(line)
         if heading is not none and starts_with_reading(lines[index + 1..]) { continue }

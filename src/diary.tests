@@ -7,7 +7,7 @@ fn summary(text: Str) -> List<Text> {
   convert(text, factor_file.parse(sample_factors)).map(record => {
     tank = record.heading?.tank else "?"
     match record.outcome {
-      :converted(converted) => "{record.line} {tank}: {converted.caption.label}"
+      :converted(converted, _) => "{record.line} {tank}: {converted.caption.label}"
       :reported(problem) => "{record.line} {tank}: {problem}"
     }
   })

@@ -57,11 +57,15 @@ pub fn Kits.add(edit self, take row: Kit) {
 
 // A kit's rows for one test read it in the same way, so the first will do.
 pub fn Kits.named(self, name: Name, label: Label) -> read Kit? {
+  from self
+
   @rows.first_where(row => row.name == name and row.quantity.label.is_same_test(label))
 }
 
 // The kit that was last brought into use for this test and tank, as of the date.
 pub fn Kits.in_use(self, label: Label, date: time.Date, tank: Name) -> read Kit? {
+  from self
+
   var latest: read Kit? = none
   for row in @rows {
     since = row.since else continue

@@ -1,10 +1,12 @@
-// tankcsv --factors TABLE [DIARY]
+// tankcsv --factors TABLE [--kits KITS] [DIARY]
 import cli
 import io
 import system
 import ./diary
 import ./factor_file
 import ./factors { Table }
+import ./kit_file
+import ./kits { Kits }
 import ./report
 import ./sheet { SheetError }
 
@@ -12,10 +14,13 @@ import ./sheet { SheetError }
 // unconverted, and lists those lines on standard error.
 data Options {
   factors: cli.File,       // the CSV table of conversion factors
+  kits: cli.File?,         // the CSV file that describes your test kits
   diary: cli.FileOrDash?,  // the diary, or standard input if it's left out
 }
 
-Options is cli.Cli { factors as "-f --factors TABLE", diary as "DIARY" }
+Options is cli.Cli {
+  factors as "-f --factors TABLE", kits as "--kits KITS", diary as "DIARY"
+}
 
 // Nothing can be converted.
 type BadInput { message: Text }
@@ -30,8 +35,21 @@ fn read_text(path: Path?, name: Str) -> Text {
 
 fn read_table(file: cli.File) -> Table {
   factor_file.parse(read_text(file.path(), file.text())) catch SheetError(e) {
-    fail BadInput { message: "{file.text()}:{e.line}: {e.message}" }
+    fail bad_sheet(file, e)
   }
+}
+
+fn read_kits(option: cli.File?, conversions: Table) -> Kits? {
+  claim if succeeds { (result is none) == (option is none) }
+
+  file = try option
+  kit_file.parse(read_text(file.path(), file.text()), conversions) catch SheetError(e) {
+    fail bad_sheet(file, e)
+  }
+}
+
+fn bad_sheet(file: cli.File, error: SheetError) -> BadInput {
+  BadInput { message: "{file.text()}:{error.line}: {error.message}" }
 }
 
 // Prints one line on standard error, with any control characters escaped.
@@ -60,15 +78,18 @@ fn complain_of_problems(name: Str, records: [diary.Record]) -> Bool {
 }
 
 fn run(options: Options) -> u8 {
-  // What's printed is the CSV of this diary by this table, and the exit code tells of any problem.
+  // What's printed is the CSV of this diary by this table and these kits, and the exit code tells
+  // of any problem.
   claim if succeeds and result != 3 {
     any read_table(file) returned conversions {
-      file == options.factors and any read_text(path, _) returned text {
-        spec records = diary.convert(text, conversions)
-        path == options.diary?.path()
-          and io.printed() == report.to_csv(records).bytes
-          and complain_of_problems(_, records) called
-          and result == if records.any(record => record.outcome is :reported(_)) { 1 } else { 0 }
+      file == options.factors and any read_kits(option, _) returned kits {
+        option == options.kits and any read_text(path, _) returned text {
+          spec records = diary.convert(text, conversions, kits)
+          path == options.diary?.path()
+            and io.printed() == report.to_csv(records, options.kits is not none).bytes
+            and complain_of_problems(_, records) called
+            and result == if records.any(record => record.outcome is :reported(_)) { 1 } else { 0 }
+        }
       }
     }
   }
@@ -76,11 +97,12 @@ fn run(options: Options) -> u8 {
   claim if fails { io.printed() == "".bytes }
 
   conversions = read_table(options.factors)
+  kits = read_kits(options.kits, conversions)
   name = options.diary?.file()?.text() else "standard input"
-  records = diary.convert(read_text(options.diary?.path(), name), conversions)
+  records = diary.convert(read_text(options.diary?.path(), name), conversions, kits)
   has_problem = complain_of_problems(name, records)
 
-  io.with_stdout(add => add(report.to_csv(records))) catch e {
+  io.with_stdout(add => add(report.to_csv(records, kits is not none))) catch e {
     complain("the output is incomplete: {e.text()}")
     return 3
   }

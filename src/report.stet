@@ -8,6 +8,10 @@ const columns: List<Text> = [
   "line", "date", "tank", "test", "kind", "value", "low", "high", "unit", "problem", "original",
 ]
 
+fn header(has_kits: Bool) -> List<Text> {
+  if has_kits { columns + ["kit"] } else { columns }
+}
+
 // Only an exact reading fills `value`, so a sum or a chart of that column can't take in a bound.
 spec fn shows_value(cells: [Text], value: Value<Product>) -> Bool {
   match value {
@@ -18,26 +22,33 @@ spec fn shows_value(cells: [Text], value: Value<Product>) -> Bool {
   }
 }
 
-// The row has the record's cells, in the order of `columns`.
-spec fn shows(row: [Text], record: Record) -> Bool {
-  [line, date, tank, test, kind, value, low, high, unit, problem, original] = row else return false
+// The row has the record's cells, in the order of `header`.
+spec fn shows(row: [Text], record: Record, has_kits: Bool) -> Bool {
+  [line, date, tank, test, kind, value, low, high, unit, problem, original, ..] =
+    row else return false
   has_heading = match record.heading {
     some(heading) => date == heading.date.text() and tank == heading.tank
     none => date == "" and tank == ""
   }
 
   has_outcome = match record.outcome {
-    :converted(converted) => shows_value([kind, value, low, high], converted.value)
+    :converted(converted, _) => shows_value([kind, value, low, high], converted.value)
       and test == converted.caption.label
       and unit == converted.caption.unit
       and problem == ""
     // A reading that wasn't converted has no number that could be mistaken for one that was.
     :reported(reason) => [test, kind, value, low, high, unit].all(cell => cell == "")
       and problem != ""
-      and (problem == "unclear_basis") == (reason is :unclear_basis)
+      and (problem == "unclear_basis") == (reason is :unclear_basis | :bad_for_kit(:other_basis))
   }
 
-  line == "{record.line}" and original == record.original and has_heading and has_outcome
+  kit = if record.outcome is :converted(_, some(name)) { name[..] } else { "" }
+  has_kit = if has_kits { row.size == 12 and row[11] == kit } else { row.size == 11 }
+  line == "{record.line}"
+    and original == record.original
+    and has_heading
+    and has_outcome
+    and has_kit
 }
 
 data Row {
@@ -52,13 +63,14 @@ data Row {
   unit: Text = "",
   problem: Text = "",
   original: Text,
+  kit: Text = "",
 }
 
-fn cells_of(record: Record) -> List<Text> {
-  claim shows(result, record)
+fn cells_of(record: Record, has_kits: Bool) -> List<Text> {
+  claim shows(result, record, has_kits)
 
   row = row_of(record)
-  [
+  var cells: List<Text> = [
     "{row.line}",
     row.date,
     row.tank,
@@ -71,6 +83,8 @@ fn cells_of(record: Record) -> List<Text> {
     row.problem,
     row.original,
   ]
+  if has_kits { cells.push(row.kit) }
+  cells
 }
 
 fn row_of(record: Record) -> Row {
@@ -79,8 +93,14 @@ fn row_of(record: Record) -> Row {
   row = Row { line: record.line, date, tank, original: record.original }
   match record.outcome {
     :reported(problem) => Row { ..row, problem: code(problem) }
-    :converted(converted) => {
-      named = Row { ..row, test: converted.caption.label, unit: converted.caption.unit }
+    :converted(converted, kit) => {
+      named = Row {
+        ..row,
+        test: converted.caption.label,
+        unit: converted.caption.unit,
+        kit: kit else "",
+      }
+
       match converted.value {
         :exact(number) => Row { ..named, kind: "exact", value: number.text() }
         :below(limit) => Row { ..named, kind: "below", high: limit.text() }
@@ -97,29 +117,30 @@ spec fn reads_back_as(found: [List<u8>], cells: [Text]) -> Bool {
     and every i in 0..cells.size { csv.reads_back_as(found[i], cells[i], true) }
 }
 
-pub fn to_csv(records: [Record]) -> Text {
+pub fn to_csv(records: [Record], has_kits: Bool = false) -> Text {
   // Whatever the cells hold, a CSV reader finds the header and then one row for each record.
   claim csv.is_table(result, ',', system.no_limit)
   claim {
     spec found = csv.table_of(result, ',')
     found.size == records.size + 1
-      and reads_back_as(found[0], columns)
-      and every i, record in records { reads_back_as(found[i + 1], cells_of(record)) }
+      and reads_back_as(found[0], header(has_kits))
+      and every i, record in records { reads_back_as(found[i + 1], cells_of(record, has_kits)) }
   }
 
   // A cell is marked with a ' only if a spreadsheet would run it as a formula.
   var writer = csv.Writer.for_people(',', line_ending: :lf)
-  spec var rows: List<List<Text>> = [columns]
-  writer.write_row(columns)
+  names = header(has_kits)
+  spec var rows: List<List<Text>> = [names]
+  writer.write_row(names)
   proof csv.written_table_grows(writer.pending_text(), "", rows, 0, writer)
   for index, record in records {
-    invariant rows.size == index + 1 and rows[0] == columns
-    invariant every i in 0..index { rows[i + 1] == cells_of(records[i]) }
+    invariant rows.size == index + 1 and rows[0] == names
+    invariant every i in 0..index { rows[i + 1] == cells_of(records[i], has_kits) }
 
     // What has been written so far reads back as `rows`.
     invariant csv.is_written_table(writer.pending_text(), rows, ',', true)
 
-    cells = cells_of(record)
+    cells = cells_of(record, has_kits)
     spec before = writer.pending_text()
     spec earlier = rows
     writer.write_row(cells)
@@ -136,6 +157,10 @@ table code(problem: Problem) -> Text {
   :unclear_basis                   => "unclear_basis"
   :no_factor                       => "no_factor"
   :bad_reading(_) or :bad_value(_) => "bad_reading"
+  :bad_for_kit(:unknown_kit)       => "unknown_kit"
+  :bad_for_kit(:no_limit)          => "bad_reading"
+  :bad_for_kit(:other_basis)       => "unclear_basis"
+  :bad_for_kit(:wrong_unit)        => "wrong_unit"
   :bad_heading                     => "bad_heading"
   :no_heading                      => "no_heading"
   :no_readings                     => "no_readings"
@@ -150,6 +175,10 @@ pub table explain(problem: Problem) -> Str {
   :bad_value(:bad_number)     => "expected a number like 0.25, up to 9 billion, with at most 9 decimals"
   :bad_value(:below_zero)     => "a detection limit has to be above 0"
   :bad_value(:backward_range) => "a range has to go from a lower number to a higher one"
+  :bad_for_kit(:unknown_kit)  => "no kit of this name has a row for this test"
+  :bad_for_kit(:no_limit)     => "ND needs a detection limit, and this reading's kit has no lowest"
+  :bad_for_kit(:other_basis)  => "unclear nitrate basis (this reading's kit is on the other one)"
+  :bad_for_kit(:wrong_unit)   => "this unit has another factor than the unit of this reading's kit"
   :bad_heading                => "expected a date (YYYY-MM-DD) and a tank, or an indented reading"
   :no_heading                 => "this reading isn't under a valid date and tank"
   :no_readings                => "this heading has no indented readings under it"
