@@ -1,6 +1,7 @@
 // These tests run the real main on a simulated machine.
 import csv
 import server/scenarios { CommandResult, run_command, start_command, write_file }
+import ./kit_model { KitModel, KitPlan }
 import ./model { Model, Plan }
 
 const sample_factors: Str = embed "../example/factors.csv"
@@ -425,4 +426,22 @@ test "a date ends an entry even in a kit's name" with scenarios {
     4,,,,,,,,,no_heading,pH 6,
     """
   with_tool(() => expect_by_kits(kits, diary, output, ["3: expected a date", "4: this reading"]))
+}
+
+test "the command matches the model of kits" (plan: KitPlan) with scenarios {
+  expected = KitModel(plan)
+  with_tool(() => {
+    write_file("f.csv", expected.factors)
+    write_file("k.csv", expected.kits)
+    ran = run_command("-f f.csv --kits k.csv", input: expected.diary)
+    expect ran.stdout.replace("\"", "") == expected.csv
+    expect ran.stderr.lines().map(line => Text(line.split(':').list()[2]))
+      == expected.reported_lines
+    expect ran.exit_code == if expected.reported_lines.is_empty() { 0 } else { 1 }
+
+    for (row, line) in expected.faulty_rows {
+      write_file("k.csv", "{expected.kits.lines()[..line - 1].join("\n")}\n{row}")
+      expect is_refusal(run_command("-f f.csv --kits k.csv", input: ""), "k.csv:{line}: ")
+    }
+  })
 }

@@ -33,7 +33,7 @@ fn Number.written_above(self, billionths: Int) -> (Text, Int) {
   ("9000000000", 9_000_000_000_000_000_000)
 }
 
-fn with_point(units: i128, places: Int) -> Text {
+pub fn with_point(units: i128, places: Int) -> Text {
   var text = "{units}".pad_start(places + 1, '0')
   text.insert(text.size - places, ".")
   while text.ends_with("0") { _ = text.pop() }
