@@ -9,20 +9,34 @@ nitrate-as-nitrogen (`NO3-N`), keeps `<0.25` as an upper bound, and keeps both e
 That writes the same as [example/diary.csv](example/diary.csv), and reports line 12, where a bare
 `nitrate` doesn't say which kind it is. With no diary named, it reads standard input.
 
-[FORMAT.md](FORMAT.md) defines the diary, the table of factors and the output. Copy
+[FORMAT.md](FORMAT.md) defines the diary, the table of factors, the kits and the output. Copy
 [example/factors.csv](example/factors.csv), and edit it to suit your kits.
 
 | Exit code | Means |
 |-|-|
 | 0 | Every reading was converted. |
 | 1 | The CSV is complete, but some lines were left unconverted. Standard error lists them by number. |
-| 2 | The options, the table or a file couldn't be used, and no CSV was written. |
+| 2 | The options, the table, the kits or a file couldn't be used, and no CSV was written. |
 | 3 | The output couldn't be written. |
+
+## Kits
+If your diary says just `nitrate 10` or `ammonia 0`, describe each kit once, as
+[example/kits.csv](example/kits.csv) does: its label, unit and detection limit, and when you began to
+use it.
+
+    tmp/main --factors example/factors.csv --kits example/kits.csv example/kit_diary.txt
+
+That prints the same as [example/kit_diary.csv](example/kit_diary.csv). Each reading takes its basis
+and unit from the kit that was in use on its date, or from one that it names, as in
+`nitrate 10 [shop]`. `ammonia 0` and `ammonia ND` come out as below that kit's limit, and a last
+column says which kit it was.
 
 ## Limits
 - No rule can spot every intended heading. An indented `Jan 6 Pond` has no `YYYY-MM-DD` date, so it's
   reported as a reading, and the readings under it go to the tank above. They do so with no report
   under `# Jan 6 Pond`, `# Mon 2027-01-04 Pond` or any indented comment.
+- If a test's kits are listed by tank, a reading in any other tank, or a misspelled one, has no kit.
+  Its `NO3 0 ppm` is then exact, as it is without `--kits`, and its `kit` column is blank.
 - Temperatures aren't converted between scales, so keep them in one. A table with a row from
   Fahrenheit to Celsius, or the reverse, is refused. Only these spellings are caught, in any case: `F`,
   `°F`, `degF` and `Fahrenheit`, and `C`, `°C`, `degC` and `Celsius`. Any other gives wrong numbers.

@@ -27,6 +27,19 @@ test "the example is converted, and its unclear reading is reported" with scenar
   })
 }
 
+const sample_kits: Str = embed "../example/kits.csv"
+const sample_kit_diary: Str = embed "../example/kit_diary.txt"
+const sample_kit_output: Str = embed "../example/kit_diary.csv"
+
+test "the example with kits is converted in full" with scenarios {
+  with_tool(() => {
+    write_file("kits.csv", sample_kits)
+    write_file("kit_diary.txt", sample_kit_diary)
+    expect run_command("--factors factors.csv --kits kits.csv kit_diary.txt")
+      == CommandResult { stdout: sample_kit_output }
+  })
+}
+
 test "a clean diary on standard input exits with 0" with scenarios {
   with_tool(() => {
     expect run_command(each("-f factors.csv", "-f factors.csv -"), input: "2027-01-03 Reef\n pH 8")

@@ -27,6 +27,10 @@ printf '  nitrate 5 ppm\n' >> diary.txt
 expect_exit 1 "$PROGRAM" --factors factors.csv < diary.txt
 expect_text err 'standard input:3: unclear nitrate basis'
 
+printf 'kit,label,unit,lowest,tank,since\nHach,NO3-N,ppm,0.5,,2027-01-01\n' > kits.csv
+expect_exit 0 "$PROGRAM" --factors factors.csv --kits kits.csv diary.txt
+expect_text out '3,2027-01-03,Reef,NO3,exact,22.135,,,mg/L,,nitrate 5 ppm,Hach'
+
 expect_exit 2 "$PROGRAM" --factors factors.csv missing
 expect_text err 'no such file or folder'
 
