@@ -138,6 +138,12 @@ pub spec fn Table.has_factor(self, quantity: Quantity) -> Bool {
   any row in @rows { row.source == quantity }
 }
 
+pub spec fn Table.has_same_factor(self, a: Quantity, b: Quantity) -> Bool {
+  any first in @rows, second in @rows {
+    first.source == a and second.source == b and first.factor == second.factor
+  }
+}
+
 // Each factor from one basis to the other has been held to a range: by itself, or as a multiple of
 // a factor that keeps the basis and has the same target.
 pub spec fn Table.checks_each_change_of_basis(self) -> Bool {

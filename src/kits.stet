@@ -58,6 +58,8 @@ pub fn Kits.add(edit self, take row: Kit) {
 // A kit's rows for one test read it in the same way, so the first will do.
 pub fn Kits.named(self, name: Name, label: Label) -> read Kit? {
   from self
+  claim (result is none) == every row in @rows { not row.is_named(name, label) }
+  claim if result is some(kit) { @rows.has(kit) and kit.is_named(name, label) }
 
   @rows.first_where(row => row.name == name and row.quantity.label.is_same_test(label))
 }
@@ -65,6 +67,8 @@ pub fn Kits.named(self, name: Name, label: Label) -> read Kit? {
 // The kit that was last brought into use for this test and tank, as of the date.
 pub fn Kits.in_use(self, label: Label, date: time.Date, tank: Name) -> read Kit? {
   from self
+  claim (result is none) == every row in @rows { not row.has_begun(label, date, tank) }
+  claim if result is some(kit) { @is_latest(kit, label, date, tank) }
 
   var latest: read Kit? = none
   for row in @rows {
@@ -78,8 +82,36 @@ pub fn Kits.in_use(self, label: Label, date: time.Date, tank: Name) -> read Kit?
   latest
 }
 
+spec fn Kit.reads(self, label: Label) -> Bool {
+  if label is :other(_) { @quantity.label == label } else { @quantity.label is not :other(_) }
+}
+
+pub spec fn Kit.is_named(self, name: Name, label: Label) -> Bool { @name == name and @reads(label) }
+
+// It's a dated row for this test and tank, from this date or before.
+pub spec fn Kit.has_begun(self, label: Label, date: time.Date, tank: Name) -> Bool {
+  @reads(label) and (@tank is none or @tank == tank) and @since is some(since) and since <= date
+}
+
+// Every other row that has begun is older, so the order of the rows never decides.
+pub spec fn Kits.is_latest(self, kit: Kit, label: Label, date: time.Date, tank: Name) -> Bool {
+  @rows.has(kit) and kit.has_begun(label, date, tank) and every row in @rows {
+    if row != kit and row.has_begun(label, date, tank) {
+      row.since is some(earlier) and kit.since is some(later) and earlier < later
+    }
+  }
+}
+
 // Writes out in full a reading of this kit's test.
 pub fn Kit.complete(self, written: Shorthand, conversions: Table) -> Reading {
+  claim succeeds == @accepts(written, conversions)
+  claim if succeeds {
+    result.quantity.label == @quantity.label
+      and result.quantity.unit == @unit_of(written)
+      and @is_value_of(result.value, written.value)
+      and conversions.has_same_factor(result.quantity, @quantity)
+  }
+
   measured = @with_limit(written.value) else fail KitError.no_limit
   quantity = @fill_in(written.quantity)
 
@@ -87,6 +119,28 @@ pub fn Kit.complete(self, written: Shorthand, conversions: Table) -> Reading {
   factor = conversions.factor_of(quantity) else fail Unconverted.no_factor
   if conversions.factor_of(@quantity) != factor { fail KitError.wrong_unit }
   Reading { quantity, value: measured }
+}
+
+spec fn Kit.unit_of(self, written: Shorthand) -> Str {
+  if written.quantity.unit == "" { @quantity.unit } else { written.quantity.unit }
+}
+
+// ND has a limit to stand for, nothing is unclear or on another basis, and the unit is the right
+// size.
+pub spec fn Kit.accepts(self, written: Shorthand, conversions: Table) -> Bool {
+  full = written.quantity.or_else(@quantity)
+  (written.value is not none or @lowest is not none)
+    and written.quantity.label is not :unclear_nitrate
+    and full.label == @quantity.label
+    and conversions.has_same_factor(full, @quantity)
+}
+
+pub spec fn Kit.is_value_of(self, measured: Measured, written: Measured?) -> Bool {
+  if @lowest is some(lowest) and (written is none or (written is some(:exact(n)) and n < lowest)) {
+    measured is :below(limit) and limit == lowest
+  } else {
+    written == measured
+  }
 }
 
 // Takes none for ND, and gives it back if there's no limit to put in its place.

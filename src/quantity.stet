@@ -42,6 +42,18 @@ pub fn Quantity.with_basis(label: Str, basis: Str, unit: Str) -> Quantity {
 
 // Takes a missing unit, and the basis of a bare nitrate, from `usual`.
 pub fn Quantity.or_else(self, usual: Quantity) -> Quantity {
+  spec wanted = if @label is :bare_nitrate { usual.label } else { @label }
+  spec named = unit_basis.split(result.unit).1
+  claim result.unit == if @unit == "" { usual.unit } else { @unit }
+
+  // What's written is never overruled, whether it's in the label or in the unit.
+  claim if (wanted is :nitrate(:ion) and named == :nitrogen)
+      or (wanted is :nitrate(:nitrogen) and named == :ion) {
+    result.label == :unclear_nitrate
+  } else {
+    result.label == wanted
+  }
+
   label = if @label is :bare_nitrate { usual.label } else { @label }
   in_unit(label, if @unit.is_empty() { usual.unit } else { @unit })
 }
