@@ -99,10 +99,45 @@ spec fn is_outcome_of(
   conversions: Table,
   kits: Kits?,
 ) -> Bool {
-  kits is not none or is_plain_outcome_of(outcome, line, heading, conversions)
+  described = kits else return is_plain_outcome_of(outcome, line, heading, conversions)
+  if reading.parse_shorthand(line) returns written {
+    if kit_for(written, heading, described) returns chosen {
+      match chosen {
+        some(kit) => is_outcome_by_kit(outcome, written, kit, heading, conversions)
+        none => match written.value {
+          some(value) => is_conversion_of(
+            outcome,
+            Reading { quantity: written.quantity, value },
+            none,
+            heading,
+            conversions,
+          )
+          none => outcome is :reported(:bad_reading(_))
+        }
+      }
+    } else {
+      outcome is :reported(:bad_for_kit(:unknown_kit))
+    }
+  } else {
+    outcome is :reported(:bad_reading(_) | :bad_value(_))
+  }
 }
 
-// This is all that happens with no kit.
+spec fn is_outcome_by_kit(
+  outcome: Outcome,
+  written: Shorthand,
+  kit: Kit,
+  heading: Heading?,
+  conversions: Table,
+) -> Bool {
+  if kit.complete(written, conversions) returns full {
+    is_conversion_of(outcome, full, kit.spelling, heading, conversions)
+  } else {
+    outcome is :reported(:bad_for_kit(_) | :unclear_basis | :no_factor)
+  }
+}
+
+// This is all that happens without --kits.
 spec fn is_plain_outcome_of(
   outcome: Outcome,
   line: Str,
@@ -110,17 +145,27 @@ spec fn is_plain_outcome_of(
   conversions: Table,
 ) -> Bool {
   if reading.parse(line) returns parsed {
-    if parsed.quantity.label is :bare_nitrate | :unclear_nitrate {
-      outcome is :reported(:unclear_basis)
-    } else if not conversions.has_factor(parsed.quantity) {
-      outcome is :reported(:no_factor)
-    } else if heading is none {
-      outcome is :reported(:no_heading)
-    } else {
-      conversions.convert(parsed) returns expected and outcome == :converted(expected, none)
-    }
+    is_conversion_of(outcome, parsed, none, heading, conversions)
   } else {
     outcome is :reported(:bad_reading(_) | :bad_value(_))
+  }
+}
+
+spec fn is_conversion_of(
+  outcome: Outcome,
+  full: Reading,
+  kit: Text?,
+  heading: Heading?,
+  conversions: Table,
+) -> Bool {
+  if full.quantity.label is :bare_nitrate | :unclear_nitrate {
+    outcome is :reported(:unclear_basis)
+  } else if not conversions.has_factor(full.quantity) {
+    outcome is :reported(:no_factor)
+  } else if heading is none {
+    outcome is :reported(:no_heading)
+  } else {
+    conversions.convert(full) returns expected and outcome == :converted(expected, kit)
   }
 }
 
@@ -163,6 +208,10 @@ fn read_in_full(
 
 fn kit_for(written: Shorthand, heading: Heading?, kits: Kits) -> read Kit? {
   from kits
+  claim fails
+    == (written.kit_name is some(name)
+      and every row in kits.rows { not row.is_named(Name(name), written.quantity.label) })
+  claim if succeeds { is_kit_of(result, written, heading, kits) }
 
   label = written.quantity.label
   if written.kit_name is some(name) {
@@ -171,6 +220,20 @@ fn kit_for(written: Shorthand, heading: Heading?, kits: Kits) -> read Kit? {
 
   Heading { date, tank } = try heading
   kits.in_use(label, date, Name(tank))
+}
+
+// It's the kit that the reading names, or else the last to begin for its date and tank, if any has.
+spec fn is_kit_of(chosen: read Kit?, written: Shorthand, heading: Heading?, kits: Kits) -> Bool {
+  label = written.quantity.label
+  if written.kit_name is some(name) {
+    return chosen is some(kit) and kits.rows.has(kit) and kit.is_named(Name(name), label)
+  }
+
+  Heading { date, tank } = heading else return chosen is none
+  match chosen {
+    some(kit) => kits.is_latest(kit, label, date, Name(tank))
+    none => every row in kits.rows { not row.has_begun(label, date, Name(tank)) }
+  }
 }
 
 fn starts_with_reading(lines: [Str]) -> Bool {

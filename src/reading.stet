@@ -24,6 +24,13 @@ pub fn parse(line: Str) -> Reading {
 
 // Reads what `parse` does, and also ND for the value, and a kit's name at the end.
 pub fn parse_shorthand(line: Str) -> Shorthand {
+  claim if succeeds { is_shorthand_of(result, words_of(line)) }
+
+  // A line that can be read without kits means the same with them, unless it names one.
+  claim if parse(line) returns plain and not ends_in_brackets(words_of(line)) {
+    succeeds and result.quantity == plain.quantity and result.value == plain.value
+  }
+
   all = words_of(line)
   kit_name = if all.last() is some(word) { in_brackets(word) } else { none }
   words = if kit_name is none { all[..] } else { all[..all.size - 1] }
@@ -64,6 +71,29 @@ fn parse_quantity(label: Str, after_value: [Str]) -> Quantity {
   }
 }
 
+spec fn ends_in_brackets(words: [Str]) -> Bool {
+  words.last() is some(word) and word.starts_with("[") and word.ends_with("]")
+}
+
+// The last word is a kit's name just if it's in brackets, and all the others go into the reading.
+spec fn is_shorthand_of(written: Shorthand, all: [Str]) -> Bool {
+  words = if ends_in_brackets(all) { all[..all.size - 1] } else { all }
+  has_name = match written.kit_name {
+    some(name) => ends_in_brackets(all) and all[all.size - 1] == "[" + name + "]"
+    none => not ends_in_brackets(all)
+  }
+
+  has_name and match written.value {
+    some(measured) => is_reading_of(written.quantity, measured, words)
+    none => any at in 1..words.size {
+      words[at].equals_no_case_ascii("nd")
+        and parse_label(words[..at]) returns label
+        and is_label_of(label, words[..at])
+        and uses_every_word(written.quantity, label, words[at + 1..])
+    }
+  }
+}
+
 // Each word goes into the reading: the label, the value and every word after it.
 spec fn is_reading_of(quantity: Quantity, measured: Measured, words: [Str]) -> Bool {
   split_at_value(words) returns (label, from_value)
@@ -82,6 +112,8 @@ spec fn uses_every_word(quantity: Quantity, label: Str, words: [Str]) -> Bool {
 
 // Returns the label, and the words from the value on.
 fn split_at_value(words: [Str]) -> (Text, Text) {
+  claim if succeeds { words.any(starts_value) }
+
   // Only a colon is lost between the two.
   claim if succeeds {
     any start in 1..words.size {
