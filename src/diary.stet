@@ -5,7 +5,7 @@ import ./factors { Converted, Table, Unconverted }
 import ./kits { Kit, KitError, Kits, Name }
 import ./plain_text
 import ./reading { Reading, ReadingError, Shorthand }
-import ./value { ValueError }
+import ./value { Product, Value, ValueError }
 
 pub data Heading { date: time.Date, tank: Text }
 
@@ -105,9 +105,9 @@ spec fn is_outcome_of(
       match chosen {
         some(kit) => is_outcome_by_kit(outcome, written, kit, heading, conversions)
         none => match written.value {
-          some(value) => is_conversion_of(
+          some(measured) => is_conversion_of(
             outcome,
-            Reading { quantity: written.quantity, value },
+            Reading { quantity: written.quantity, value: measured },
             none,
             heading,
             conversions,
@@ -233,6 +233,47 @@ spec fn is_kit_of(chosen: read Kit?, written: Shorthand, heading: Heading?, kits
   match chosen {
     some(kit) => kits.is_latest(kit, label, date, Name(tank))
     none => every row in kits.rows { not row.has_begun(label, date, Name(tank)) }
+  }
+}
+
+// Unless a reading names its kit, it never gets one from a later date or another tank.
+pub proof fn kit_was_at_hand(written: Shorthand, heading: Heading, kits: Kits) {
+  require written.kit_name is none
+
+  claim if kit_for(written, heading, kits) returns some(kit) {
+    kit.since is some(since)
+      and since <= heading.date
+      and (kit.tank is none or kit.tank == Name(heading.tank))
+  }
+}
+
+// Whatever a reading says, its numbers come out on its kit's basis and by its kit's own factor, and
+// none is exact that the kit couldn't have measured.
+pub proof fn kit_could_have_measured(written: Shorthand, kit: Kit, conversions: Table) {
+  claim if kit.complete(written, conversions) returns full {
+    is_measured_by(kit, conversions.convert(full).value, written, conversions)
+  }
+}
+
+spec fn is_measured_by(
+  kit: Kit,
+  shown: Value<Product>,
+  written: Shorthand,
+  conversions: Table,
+) -> Bool {
+  any row in conversions.rows {
+    row.source == kit.quantity
+      and written.quantity.label is not :unclear_nitrate
+      and (written.quantity.label is :bare_nitrate or written.quantity.label == row.source.label)
+      and match shown {
+        :exact(product) => written.value is some(:exact(number))
+          and value.is_product(product, number, row.factor)
+          and not (kit.lowest is some(lowest) and number < lowest)
+        else => (written.value is some(measured) and value.is_scaled(shown, measured, row.factor))
+          or (shown is :below(product)
+            and kit.lowest is some(lowest)
+            and value.is_product(product, lowest, row.factor))
+      }
   }
 }
 

@@ -29,6 +29,19 @@ pub fn parse(text: Str, conversions: Table) -> Kits {
 }
 
 fn parse_row(cells: [Text], conversions: Table) -> Kit {
+  claim if succeeds {
+    cells is [name, label, unit, lowest, tank, since, ..]
+      and result.name == Name(name)
+      and result.spelling == name
+      and result.quantity == Quantity(label, unit)
+      and conversions.has_factor(result.quantity)
+      and (result.lowest is none) == (lowest == "")
+      and result.lowest?.units == value.billionths(lowest)
+      and (if tank == "" { result.tank is none } else { result.tank == Name(tank) })
+      and (result.since is none) == (since == "")
+      and result.since == time.Date.parse(since)
+  }
+
   [name, label, unit, lowest, tank, since, ..] = cells else panic("a row fills the header")
   if unicode.words(name).size != 1 or name.has('[') or name.has(']') or name.has('#') {
     fail CellError.bad_name

@@ -101,6 +101,7 @@ fn run(options: Options) -> u8 {
   name = options.diary?.file()?.text() else "standard input"
   records = diary.convert(read_text(options.diary?.path(), name), conversions, kits)
   has_problem = complain_of_problems(name, records)
+  prove (kits is not none) == (options.kits is not none)
 
   io.with_stdout(add => add(report.to_csv(records, kits is not none))) catch e {
     complain("the output is incomplete: {e.text()}")
