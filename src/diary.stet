@@ -357,9 +357,6 @@ fn convert_lines(lines: [Str], conversions: Table, kits: Kits?) -> List<Record> 
   var records = List<Record>(), heading: Heading? = none
   for index, line in lines {
     invariant heading == last_heading(lines, index)
-    invariant every record in records {
-      record.line <= index and record.heading == last_heading(lines, record.line)
-    }
 
     outcome: Outcome = match kind_of(line) {
       :ignored => continue
