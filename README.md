@@ -42,17 +42,30 @@ column says which kit it was.
   `°F`, `degF` and `Fahrenheit`, and `C`, `°C`, `degC` and `Celsius`. Any other gives wrong numbers.
 
 ## What's proved
-These hold for every diary and table, on a run that doesn't crash or run out of memory.
+These hold for every diary, table and file of kits, on a run that doesn't crash or run out of memory.
 
 **Reading a line,** once it has been split into words:
 - A number is read exactly, and only if FORMAT.md allows it. So is a factor in the table.
 - A value that's accepted has the shape that it was written in: a bound, a range or one number.
-- No word before a comment is skipped. Each goes into the label, the value, the unit or the basis.
+- No word before a comment is skipped. Each goes into the label, the value, the unit, the basis or
+  the kit's name.
 - Once its case and spacing are evened out, a label is the ion or nitrogen just when FORMAT.md says
   so. Any other with `nitrat` or `NO3` in it is unclear. No label can overrule an `as N` or an
   `as NO3` that follows the unit. A label is unclear too if its unit is found to name the other basis.
 
-**Converting:**
+**Kits,** once their rows have been read:
+- A reading that names a kit gets a row of that kit for its test, and is reported if there's none.
+  Any other gets the dated row for its test and tank that began last, as of its date, if there is one.
+  That's never a row from a later date or another tank, and the order of the rows never decides it.
+- A reading with a kit is converted only on that kit's basis, and by the same factor as the kit's own
+  unit. Only a bare nitrate takes its basis from the kit, and only a reading with no unit takes its unit.
+- `ND`, and a single number under the kit's limit, become that limit as an upper bound. No such number
+  comes out as exact, and any other value stays as it's written.
+- A reading that fits its kit, under a valid heading, is always converted.
+- A line that can be read without `--kits`, and neither names a kit nor has one, converts in the same
+  way with it. Without `--kits`, no kit has a part in any reading, and there's no `kit` column.
+
+**Converting,** once any kit has filled in the reading:
 - A reading is converted only by the row for its own label and unit, by exact multiplication. One
   that has such a row and a valid heading is always converted, and unclear nitrate never is.
 - A below-detection reading stays an upper bound above zero, and a range keeps two different ends.
@@ -66,31 +79,32 @@ These hold for every diary and table, on a run that doesn't crash or run out of 
 
 **Writing:**
 - Each line that's classed as a reading gets one row, in order, under the nearest heading above it,
-  or under none if that one can't be read or is commented out. The row has that line's conversion, or
-  else its problem and no numbers. A heading that can't be read gets a row too, and only blank lines
-  and comments are ignored.
+  or under none if that one can't be read or is commented out. The row has that line's conversion and
+  any kit's name, or else its problem and no numbers or kit. A heading that can't be read gets a row
+  too, and only blank lines and comments are ignored.
 - No reading takes its date and tank from above a line that has a date before its first `#`, or from
   above an unindented comment with only `#` signs, spaces and tabs before a date.
 - Standard output reads back as CSV, with the header and just those rows, whatever their cells hold.
   Numbers are printed exactly, and a bound or a range never fills `value`.
 - Unless the output is lost, each row with a problem also gets a message, and the exit code is 1 if
-  there are any and 0 if not. If a file or the table can't be used, no CSV is printed.
+  there are any and 0 if not. If a file, the table or the kits can't be used, no CSV is printed.
 
 ## What's only tested
 - Reading the options and the files, splitting them into lines, cells and words, and evening out the
-  case and spacing of a label or a unit.
+  case and spacing of a label, a unit, a kit's name or a tank's.
 - Finding a basis in a unit such as `mg-N/L`, and taking it out. The rules on nitrate factors are
   proved of the unit that's left.
 - Telling a heading from a reading by its indent, reading its date and tank, and reporting one that
   has no readings. Also, that other comments and unreadable lines don't end an entry.
 - That every well-formed reading is parsed, and that a sound table is accepted with all of its rows.
+- That a sound file of kits is accepted with all of its rows, and that each unsound one is refused.
 - Refusing a row between Fahrenheit and Celsius.
 - That the ranges for unknown units are the right ones, beyond the threefold rule above.
 - The words of each message, including its line number, and exit codes 2 and 3. So are the columns'
   names, the problem codes other than `unclear_basis`, and the `'` before a formula.
 
-The whole command is compared with a model on generated tables and diaries, and the built program is
-run on a diary of 300,000 lines.
+The whole command is compared with models on generated tables, kits and diaries, and the built program
+is run on a diary of 300,000 lines, without kits and with a thousand of them.
 
 Nothing can check that your labels are true to your kits, or that your other factors are right. That
 includes a nitrate factor that keeps its basis, in an unknown unit or in none. If such a row is wrong,
