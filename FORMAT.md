@@ -146,6 +146,8 @@ The whole file is refused if:
 ## Which kit
 A reading may name its kit in its last word before any comment, as in `nitrate 5 [shop]`. That kit's
 row for the test is used, whatever its tank and date. If there's none, the reading is `unknown_kit`.
+A reading can't name a kit that has a date in its name: `nitrate 5 [API-2026-12-01]` is a `bad_heading`,
+and ends its entry. Such a kit still works by its `since`.
 
 Any other reading uses, of its test's dated rows that have its tank or no tank, the one with the latest
 `since` on or before its date. If there's none, it's treated as it would be without `--kits`.
@@ -156,6 +158,8 @@ Any other reading uses, of its test's dated rows that have its tank or no tank, 
 - A reading with no unit takes the kit's. One in another unit is converted if the table gives both
   units the same factor, as with ppm and mg/L. It's `wrong_unit` if the factors differ, and `no_factor`
   if its own is missing.
+- After the value, `as` still has to follow a unit. So `nitrate 10 as N` is a `bad_reading`: write
+  `nitrate as N 10`.
 - `ND`, in any case, may stand for the value. It, and any single number under `lowest`, zero included,
   is converted as if it were `<` and that limit. The limit itself is exact, and a written bound or
   range stays as written. With no `lowest` to use, `ND` is `bad_reading`, and a number stays exact.

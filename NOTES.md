@@ -1,10 +1,14 @@
 # Notes
 
 ## Open questions
-- **Should a reading be able to name a kit that has a date in its name?** It can't. By rule 8,
-  `nitrate 5 [API-2026-12-01]` is a bad heading, and ends its entry. Such a kit still works by `since`.
-- **Should `nitrate 10 as N` take its kit's unit?** It doesn't. `as` still has to follow a unit, so
-  that's a `bad_reading`: write `nitrate as N 10`.
+- **What should `--decimals` do where the nearest would make a bound zero, or close a range?** The
+  ticket says the nearest, but rules 3 and 4 outrank it. So just those readings are rounded outward.
+  With `--decimals 0`, `<0.25` is below 1 and not below 0, and `7.2-7.4` is 7 to 8 and not 7 to 7.
+  They could keep more decimals instead.
+- **Should every bound and range be rounded outward?** The others go to the nearest, as the ticket
+  says. So with `--decimals 0`, `<2.4` is below 2, which is more than the kit could tell.
+- **Should a small exact number be kept from rounding to 0?** It isn't. With `--decimals 0`,
+  `ammonia 0.25` is an exact 0, even if its kit's `lowest` is 0.25.
 
 ## Rules that must always hold
 1. Nitrate and nitrate-as-nitrogen are never confused: a reading is converted only by the factor for
@@ -20,9 +24,12 @@
    first `#`, or by an unindented comment that begins with a date.
 9. A reading is never converted on another basis than its kit's, or by a kit from a later date or
    another tank unless it names that kit.
-10. No single number under its kit's detection limit comes out as exact.
+10. No single number under its kit's detection limit comes out as exact. They're compared as they're
+    written, before any rounding.
 11. Without `--kits`, nothing about kits changes how a diary converts: `ND` is no value, `[shop]`
     names no kit, and there's no `kit` column.
+12. `--decimals` changes no cell outside `value`, `low` and `high`, and no line's report.
+13. Without `--decimals`, no number is rounded.
 
 ## Other rules
 FORMAT.md gives the rules for the diary, the table, the kits and the output. Beyond those:

@@ -31,6 +31,9 @@ and unit from the kit that was in use on its date, or from one that it names, as
 `nitrate 10 [shop]`. `ammonia 0` and `ammonia ND` come out as below that kit's limit, and a last
 column says which kit it was.
 
+A reading can't name a kit that has a date in its name, such as `API-2026-12-01`. And `nitrate 10 as N`
+is a `bad_reading` even with a kit, so write `nitrate as N 10`.
+
 ## Limits
 - No rule can spot every intended heading. An indented `Jan 6 Pond` has no `YYYY-MM-DD` date, so it's
   reported as a reading, and the readings under it go to the tank above. They do so with no report
