@@ -45,4 +45,5 @@ FORMAT.md gives the rules for the diary, the table, the kits and the output. Bey
 - If a named kit's rows for a test spell its name in several ways, the output has the first.
 - The single characters `℉` and `℃` are the same units as `°F` and `°C`.
 - A missing companion is reported only once the table has no other fault.
+- The N of `--decimals` may have a sign or leading zeros, as in `+2` or `02`, but no point.
 - The files are held in memory, and have no size limit.

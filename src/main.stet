@@ -1,4 +1,4 @@
-// tankcsv --factors TABLE [--kits KITS] [DIARY]
+// tankcsv --factors TABLE [--kits KITS] [--decimals N] [DIARY]
 import cli
 import io
 import system
@@ -8,6 +8,7 @@ import ./factors { Table }
 import ./kit_file
 import ./kits { Kits }
 import ./report
+import ./rounding { Decimals }
 import ./sheet { SheetError }
 
 // Converts an aquarium test diary to CSV, on standard output. Exits with 1 if any line was left
@@ -15,11 +16,15 @@ import ./sheet { SheetError }
 data Options {
   factors: cli.File,       // the CSV table of conversion factors
   kits: cli.File?,         // the CSV file that describes your test kits
+  decimals: Decimals?,     // round the numbers to N decimals
   diary: cli.FileOrDash?,  // the diary, or standard input if it's left out
 }
 
 Options is cli.Cli {
-  factors as "-f --factors TABLE", kits as "--kits KITS", diary as "DIARY"
+  factors as "-f --factors TABLE",
+  kits as "--kits KITS",
+  decimals as "--decimals N",
+  diary as "DIARY"
 }
 
 // Nothing can be converted.
@@ -78,15 +83,16 @@ fn complain_of_problems(name: Str, records: [diary.Record]) -> Bool {
 }
 
 fn run(options: Options) -> u8 {
-  // What's printed is the CSV of this diary by this table and these kits, and the exit code tells
-  // of any problem.
+  // What's printed is the CSV of this diary by this table and these kits, rounded as asked, and
+  // the exit code tells of any problem.
   claim if succeeds and result != 3 {
     any read_table(file) returned conversions {
       file == options.factors and any read_kits(option, _) returned kits {
         option == options.kits and any read_text(path, _) returned text {
           spec records = diary.convert(text, conversions, kits)
           path == options.diary?.path()
-            and io.printed() == report.to_csv(records, options.kits is not none).bytes
+            and io.printed()
+              == report.to_csv(records, options.kits is not none, options.decimals).bytes
             and complain_of_problems(_, records) called
             and result == if records.any(record => record.outcome is :reported(_)) { 1 } else { 0 }
         }
@@ -103,7 +109,7 @@ fn run(options: Options) -> u8 {
   has_problem = complain_of_problems(name, records)
   prove (kits is not none) == (options.kits is not none)
 
-  io.with_stdout(add => add(report.to_csv(records, kits is not none))) catch e {
+  io.with_stdout(add => add(report.to_csv(records, kits is not none, options.decimals))) catch e {
     complain("the output is incomplete: {e.text()}")
     return 3
   }

@@ -458,3 +458,169 @@ test "the command matches the model of kits" (plan: KitPlan) with scenarios {
     }
   })
 }
+
+const rounding_factors = """
+  label,unit,multiply_by,to_label,to_unit
+  NO3,ppm,1,NO3,mg/L
+  NO3-N,mg/L,4.427,NO3,mg/L
+  KH,ppm,0.056,KH,dKH
+  pH,,1,pH,
+  """
+
+fn run_with_options(options: Str, diary: Str) -> CommandResult {
+  write_file("f.csv", rounding_factors)
+  run_command("--factors f.csv {options}".trim(), input: diary)
+}
+
+test "a rounded number has no zeros at the end of its decimals" with scenarios {
+  diary = """
+    2027-01-03 Reef
+      NO3-N 2.5 mg/L
+      NO3-N 3.66 mg/L
+      NO3 10 ppm
+      KH 143 ppm
+      pH 7.2
+    """
+  output = """
+    2,2027-01-03,Reef,NO3,exact,11.07,,,mg/L,,NO3-N 2.5 mg/L
+    3,2027-01-03,Reef,NO3,exact,16.2,,,mg/L,,NO3-N 3.66 mg/L
+    4,2027-01-03,Reef,NO3,exact,10,,,mg/L,,NO3 10 ppm
+    5,2027-01-03,Reef,KH,exact,8.01,,,dKH,,KH 143 ppm
+    6,2027-01-03,Reef,pH,exact,7.2,,,,,pH 7.2
+    """
+  with_tool(() => {
+    expect run_with_options("--decimals 2", diary) == CommandResult { stdout: "{header}{output}\n" }
+  })
+}
+
+test "a number is rounded once, after it's converted, and a half goes up" with scenarios {
+  diary = """
+    2027-01-03 Reef
+      pH 7.25
+      pH 7.35
+      pH 7.249999999
+      NO3 9.95 ppm
+      NO3-N 0.14 mg/L
+    """
+  output = """
+    2,2027-01-03,Reef,pH,exact,7.3,,,,,pH 7.25
+    3,2027-01-03,Reef,pH,exact,7.4,,,,,pH 7.35
+    4,2027-01-03,Reef,pH,exact,7.2,,,,,pH 7.249999999
+    5,2027-01-03,Reef,NO3,exact,10,,,mg/L,,NO3 9.95 ppm
+    6,2027-01-03,Reef,NO3,exact,0.6,,,mg/L,,NO3-N 0.14 mg/L
+    """
+  with_tool(() => {
+    expect run_with_options("--decimals 1", diary) == CommandResult { stdout: "{header}{output}\n" }
+  })
+}
+
+test "bounds and ranges are rounded too" with scenarios {
+  diary = """
+    2027-01-03 Reef
+      NO3 100 ppm
+      NO3 2.5 ppm
+      NO3-N 1-2 mg/L
+      NO3-N <2 mg/L
+      NO3-N >10 mg/L
+    """
+  output = """
+    2,2027-01-03,Reef,NO3,exact,100,,,mg/L,,NO3 100 ppm
+    3,2027-01-03,Reef,NO3,exact,3,,,mg/L,,NO3 2.5 ppm
+    4,2027-01-03,Reef,NO3,range,,4,9,mg/L,,NO3-N 1-2 mg/L
+    5,2027-01-03,Reef,NO3,below,,,9,mg/L,,NO3-N <2 mg/L
+    6,2027-01-03,Reef,NO3,above,,44,,mg/L,,NO3-N >10 mg/L
+    """
+  with_tool(() => {
+    expect run_with_options("--decimals 0", diary) == CommandResult { stdout: "{header}{output}\n" }
+  })
+}
+
+test "a reading is compared with its kit's limit before it's rounded" with scenarios {
+  diary = """
+    2027-01-03 Reef
+      nitrate 2.5
+      nitrate 0.4
+      nitrate 0.399
+      nitrate 12.54 [shop]
+      nitrate 10.25 as N
+    """
+  output = """
+    2,2027-01-03,Reef,NO3,exact,11.1,,,mg/L,,nitrate 2.5,Hach
+    3,2027-01-03,Reef,NO3,exact,1.8,,,mg/L,,nitrate 0.4,Hach
+    4,2027-01-03,Reef,NO3,below,,,1.8,mg/L,,nitrate 0.399,Hach
+    5,2027-01-03,Reef,NO3,exact,12.5,,,mg/L,,nitrate 12.54 [shop],shop
+    6,2027-01-03,Reef,,,,,,,bad_reading,nitrate 10.25 as N,
+    """
+  with_tool(() => {
+    write_file("k.csv", "{kit_columns}\nHach,NO3-N,mg/L,0.4,,2027-01-01\nshop,NO3,ppm,,,\n")
+    ran = run_with_options("--kits k.csv --decimals 1", diary)
+    expect (ran.exit_code, ran.stdout) == (1, "{header.trim()},kit\n{output}\n")
+    expect ran.stderr.contains("input:6: expected only a unit")
+  })
+}
+
+test "a large number is rounded exactly to 9 decimals" with scenarios {
+  diary = """
+    2027-01-03 Reef
+      NO3-N 0.123456789 mg/L
+      NO3-N 8999999999.999999999 mg/L
+      nitrate 5.25 ppm
+    """
+  output = """
+    2,2027-01-03,Reef,NO3,exact,0.546543205,,,mg/L,,NO3-N 0.123456789 mg/L
+    3,2027-01-03,Reef,NO3,exact,39842999999.999999996,,,mg/L,,NO3-N 8999999999.999999999 mg/L
+    4,2027-01-03,Reef,,,,,,,unclear_basis,nitrate 5.25 ppm
+    """
+  with_tool(() => {
+    stderr = "tankcsv: standard input:4: {unclear}: nitrate 5.25 ppm\n"
+    expect run_with_options("--decimals 9", diary)
+      == CommandResult { exit_code: 1, stdout: "{header}{output}\n", stderr }
+  })
+}
+
+test "without --decimals, nothing is rounded" with scenarios {
+  diary = """
+    2027-01-03 Reef
+      NO3-N 2.5 mg/L
+      NO3-N 0.123456789 mg/L
+    """
+  output = """
+    2,2027-01-03,Reef,NO3,exact,11.0675,,,mg/L,,NO3-N 2.5 mg/L
+    3,2027-01-03,Reef,NO3,exact,0.546543204903,,,mg/L,,NO3-N 0.123456789 mg/L
+    """
+  with_tool(() => {
+    expect run_with_options("", diary) == CommandResult { stdout: "{header}{output}\n" }
+  })
+}
+
+test "rounding never takes an upper bound to zero, or closes a range" with scenarios {
+  diary = """
+    2027-01-03 Reef
+      nitrate ND
+      nitrate 0
+      KH <5 ppm
+      pH 7.2-7.4
+      nitrate 0.1
+    """
+  output = """
+    2,2027-01-03,Reef,NO3,below,,,1,mg/L,,nitrate ND,Hach
+    3,2027-01-03,Reef,NO3,below,,,1,mg/L,,nitrate 0,Hach
+    4,2027-01-03,Reef,KH,below,,,1,dKH,,KH <5 ppm,
+    5,2027-01-03,Reef,pH,range,,7,8,,,pH 7.2-7.4,
+    6,2027-01-03,Reef,NO3,exact,0,,,mg/L,,nitrate 0.1,Hach
+    """
+  with_tool(() => {
+    write_file("k.csv", "{kit_columns}\nHach,NO3-N,mg/L,0.1,,2027-01-01\n")
+    expect run_with_options("--kits k.csv --decimals 0", diary)
+      == CommandResult { stdout: "{header.trim()},kit\n{output}\n" }
+  })
+}
+
+test "--decimals takes only a whole number from 0 to 9" with scenarios {
+  count = each("10", "1.5", "-1", "two", "1e0", "0x1", "99999999999999999999", "")
+  with_tool(() => {
+    ran = run_with_options("--decimals{each(" ", "=")}{count}", "2027-01-03 Reef\n  NO3 10 ppm\n")
+    expect (ran.exit_code, ran.stdout) == (2, "")
+    expect ran.stderr.lines()[0].contains("--decimals")
+  })
+}

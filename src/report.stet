@@ -2,6 +2,7 @@
 import csv
 import system
 import ./diary { Problem, Record }
+import ./rounding { Decimals, round }
 import ./value { Product, Value }
 
 const columns: List<Text> = [
@@ -23,7 +24,7 @@ spec fn shows_value(cells: [Text], value: Value<Product>) -> Bool {
 }
 
 // The row has the record's cells, in the order of `header`.
-spec fn shows(row: [Text], record: Record, has_kits: Bool) -> Bool {
+spec fn shows(row: [Text], record: Record, has_kits: Bool, decimals: Decimals?) -> Bool {
   [line, date, tank, test, kind, value, low, high, unit, problem, original, ..] =
     row else return false
   has_heading = match record.heading {
@@ -32,8 +33,8 @@ spec fn shows(row: [Text], record: Record, has_kits: Bool) -> Bool {
   }
 
   has_outcome = match record.outcome {
-    :converted(converted, _) => shows_value([kind, value, low, high], converted.value)
-      and test == converted.caption.label
+    :converted(converted, _) => test == converted.caption.label
+      and shows_value([kind, value, low, high], round(converted.value, decimals))
       and unit == converted.caption.unit
       and problem == ""
     // A reading that wasn't converted has no number that could be mistaken for one that was.
@@ -66,10 +67,10 @@ data Row {
   kit: Text = "",
 }
 
-fn cells_of(record: Record, has_kits: Bool) -> List<Text> {
-  claim shows(result, record, has_kits)
+fn cells_of(record: Record, has_kits: Bool, decimals: Decimals?) -> List<Text> {
+  claim shows(result, record, has_kits, decimals)
 
-  row = row_of(record)
+  row = row_of(record, decimals)
   var cells: List<Text> = [
     "{row.line}",
     row.date,
@@ -87,7 +88,7 @@ fn cells_of(record: Record, has_kits: Bool) -> List<Text> {
   cells
 }
 
-fn row_of(record: Record) -> Row {
+fn row_of(record: Record, decimals: Decimals?) -> Row {
   date = record.heading.map(heading => heading.date.text()) else ""
   tank = record.heading?.tank else ""
   row = Row { line: record.line, date, tank, original: record.original }
@@ -101,7 +102,7 @@ fn row_of(record: Record) -> Row {
         kit: kit else "",
       }
 
-      match converted.value {
+      match round(converted.value, decimals) {
         :exact(number) => Row { ..named, kind: "exact", value: number.text() }
         :below(limit) => Row { ..named, kind: "below", high: limit.text() }
         :above(limit) => Row { ..named, kind: "above", low: limit.text() }
@@ -117,14 +118,16 @@ spec fn reads_back_as(found: [List<u8>], cells: [Text]) -> Bool {
     and every i in 0..cells.size { csv.reads_back_as(found[i], cells[i], true) }
 }
 
-pub fn to_csv(records: [Record], has_kits: Bool = false) -> Text {
+pub fn to_csv(records: [Record], has_kits: Bool = false, decimals: Decimals? = none) -> Text {
   // Whatever the cells hold, a CSV reader finds the header and then one row for each record.
   claim csv.is_table(result, ',', system.no_limit)
   claim {
     spec found = csv.table_of(result, ',')
     found.size == records.size + 1
       and reads_back_as(found[0], header(has_kits))
-      and every i, record in records { reads_back_as(found[i + 1], cells_of(record, has_kits)) }
+      and every i, record in records {
+        reads_back_as(found[i + 1], cells_of(record, has_kits, decimals))
+      }
   }
 
   // A cell is marked with a ' only if a spreadsheet would run it as a formula.
@@ -135,12 +138,12 @@ pub fn to_csv(records: [Record], has_kits: Bool = false) -> Text {
   proof csv.written_table_grows(writer.pending_text(), "", rows, 0, writer)
   for index, record in records {
     invariant rows.size == index + 1 and rows[0] == names
-    invariant every i in 0..index { rows[i + 1] == cells_of(records[i], has_kits) }
+    invariant every i in 0..index { rows[i + 1] == cells_of(records[i], has_kits, decimals) }
 
     // What has been written so far reads back as `rows`.
     invariant csv.is_written_table(writer.pending_text(), rows, ',', true)
 
-    cells = cells_of(record, has_kits)
+    cells = cells_of(record, has_kits, decimals)
     spec before = writer.pending_text()
     spec earlier = rows
     writer.write_row(cells)
