@@ -3,6 +3,7 @@ import csv
 import server/scenarios { CommandResult, run_command, start_command, write_file }
 import ./kit_model { KitModel, KitPlan }
 import ./model { Model, Plan }
+import ./rounding_model { round_csv }
 
 const sample_factors: Str = embed "../example/factors.csv"
 const sample_diary: Str = embed "../example/diary.txt"
@@ -622,5 +623,29 @@ test "--decimals takes only a whole number from 0 to 9" with scenarios {
     ran = run_with_options("--decimals{each(" ", "=")}{count}", "2027-01-03 Reef\n  NO3 10 ppm\n")
     expect (ran.exit_code, ran.stdout) == (2, "")
     expect ran.stderr.lines()[0].contains("--decimals")
+  })
+}
+
+fn expect_only_rounding(command: Str, decimals: Decimals, diary: Str, unrounded_csv: Str) {
+  plain = run_command(command, input: diary)
+  rounded = run_command("{command} --decimals {decimals}", input: diary)
+  expect rounded.stdout.replace("\"", "") == round_csv(unrounded_csv, decimals)
+  expect (rounded.exit_code, rounded.stderr) == (plain.exit_code, plain.stderr)
+}
+
+test "rounding matches its model" (plan: Plan, decimals: Decimals) with scenarios {
+  expected = Model(plan)
+  with_tool(() => {
+    write_file("f.csv", expected.factors)
+    expect_only_rounding("-f f.csv", decimals, expected.diary, expected.csv)
+  })
+}
+
+test "rounding matches its model with kits" (plan: KitPlan, decimals: Decimals) with scenarios {
+  expected = KitModel(plan)
+  with_tool(() => {
+    write_file("f.csv", expected.factors)
+    write_file("k.csv", expected.kits)
+    expect_only_rounding("-f f.csv --kits k.csv", decimals, expected.diary, expected.csv)
   })
 }
