@@ -178,6 +178,25 @@ There's a row for each reading, and for each heading with a problem, in the diar
 | `problem` | `unclear_basis`, `no_factor`, `bad_reading`, `bad_heading`, `no_heading`, `no_readings`, `unknown_kit` or `wrong_unit` |
 | `kit` | the kit's name, as the row that was used spells it. It's the last column, and only there with `--kits` |
 
-A row with a problem has no test, kind, numbers, unit or kit. Numbers are exact products and are never
-rounded, so they may show more digits than the kit can tell. A cell that a spreadsheet would run as a
-formula gets a `'` in front.
+A row with a problem has no test, kind, numbers, unit or kit. Without `--decimals`, numbers are exact
+products, so they may show more digits than the kit can tell. They never have zeros at the end of their
+decimals, or a bare point. A cell that a spreadsheet would run as a formula gets a `'` in front.
+
+## Rounding
+With `--decimals N`, from 0 to 9, the numbers in `value`, `low` and `high` are rounded to N decimals: to
+the nearest, and a half goes up. Each is rounded once, after it has been converted, so a reading is
+compared with its kit's `lowest` as it was written. No other cell changes, and no report.
+
+Where the nearest would lose a bound or a range, and only there, it's rounded outward:
+- A `below` whose `high` would be 0 is rounded up.
+- A `range` whose ends would be equal has `low` rounded down, and `high` rounded up.
+
+| Converted | With `--decimals 1` |
+|-|-|
+| `7.25` | `7.3` |
+| `9.95` | `10` |
+| `0.02` | `0` |
+| `<2.2135` | `<2.2` |
+| `<0.02` | `<0.1` |
+| `4.427-8.854` | `4.4-8.9` |
+| `7.21-7.24` | `7.2-7.3` |

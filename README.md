@@ -34,7 +34,19 @@ column says which kit it was.
 A reading can't name a kit that has a date in its name, such as `API-2026-12-01`. And `nitrate 10 as N`
 is a `bad_reading` even with a kit, so write `nitrate as N 10`.
 
+## Rounding
+For a sheet to print or share, add `--decimals N`, where N is a whole number from 0 to 9. It works with
+or without `--kits`.
+
+    tmp/main --factors example/factors.csv --kits example/kits.csv --decimals 1 example/kit_diary.txt
+
+That prints the same as [example/rounded.csv](example/rounded.csv), where 11.0675 has become `11.1`.
+Numbers go to the nearest, and a half goes up. But an upper bound never becomes zero, and a range never
+closes: with `--decimals 0`, `<0.25` comes out as below 1, and `7.2-7.4` as 7 to 8.
+
 ## Limits
+- Choose enough decimals for your finest kit. With `--decimals 0`, `ammonia 0.25 ppm` is an exact 0,
+  and `<2.4` is below 2. The `original` column still has what you wrote.
 - No rule can spot every intended heading. An indented `Jan 6 Pond` has no `YYYY-MM-DD` date, so it's
   reported as a reading, and the readings under it go to the tank above. They do so with no report
   under `# Jan 6 Pond`, `# Mon 2027-01-04 Pond` or any indented comment.

@@ -41,6 +41,17 @@ test "the example with kits is converted in full" with scenarios {
   })
 }
 
+const sample_rounded_output: Str = embed "../example/rounded.csv"
+
+test "the example with kits is rounded to one decimal" with scenarios {
+  with_tool(() => {
+    write_file("kits.csv", sample_kits)
+    write_file("kit_diary.txt", sample_kit_diary)
+    expect run_command("--factors factors.csv --kits kits.csv --decimals 1 kit_diary.txt")
+      == CommandResult { stdout: sample_rounded_output }
+  })
+}
+
 test "a clean diary on standard input exits with 0" with scenarios {
   with_tool(() => {
     expect run_command(each("-f factors.csv", "-f factors.csv -"), input: "2027-01-03 Reef\n pH 8")

@@ -1,5 +1,6 @@
 #!/bin/sh
-# Runs a diary far longer than anyone keeps, without kits and with them, and then one with very long lines.
+# Runs a diary far longer than anyone keeps, without kits, with them and rounded, and then one with
+# very long lines.
 set -eu
 
 printf 'label,unit,multiply_by,to_label,to_unit\nNO3-N,ppm,4.427,NO3,mg/L\n' > factors.csv
@@ -19,6 +20,10 @@ awk 'BEGIN { for (i = 0; i < 100000; i++) print "2027-01-03 Tank " i % 100 "\n  
 "$PROGRAM" --factors factors.csv --kits kits.csv diary.txt > out
 test "$(grep -c ',below,,,2.2135,.*,kit7[0-9][0-9]$' out)" = 100000
 test "$(grep -c ',range,,4.427,8.854,.*,kit999$' out)" = 100000
+
+"$PROGRAM" --factors factors.csv --kits kits.csv --decimals 1 diary.txt > out
+test "$(grep -c ',below,,,2.2,' out)" = 100000
+test "$(grep -c ',range,,4.4,8.9,' out)" = 100000
 
 awk 'BEGIN {
   printf "2027-01-03 Reef\n  NO3-N "
