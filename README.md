@@ -80,7 +80,7 @@ These hold for every diary, table and file of kits, on a run that doesn't crash 
 - A line that can be read without `--kits`, and neither names a kit nor has one, converts in the same
   way with it. Without `--kits`, no kit has a part in any reading, and there's no `kit` column.
 
-**Converting,** once any kit has filled in the reading:
+**Converting,** once any kit has filled in the reading, and before any rounding:
 - A reading is converted only by the row for its own label and unit, by exact multiplication. One
   that has such a row and a valid heading is always converted, and unclear nitrate never is.
 - A below-detection reading stays an upper bound above zero, and a range keeps two different ends.
@@ -92,6 +92,11 @@ These hold for every diary, table and file of kits, on a run that doesn't crash 
   the range for its two units, or for its ratio to a row that keeps the basis. That too is checked as
   the table is read.
 
+**Rounding,** once the option has been read:
+- Each converted number is rounded just as FORMAT.md says, and without `--decimals` none is.
+- However few the decimals, an upper bound stays above zero, and a range keeps two different ends.
+- `--decimals` changes no cell outside `value`, `low` and `high`, and no row's problem.
+
 **Writing:**
 - Each line that's classed as a reading gets one row, in order, under the nearest heading above it,
   or under none if that one can't be read or is commented out. The row has that line's conversion and
@@ -100,7 +105,7 @@ These hold for every diary, table and file of kits, on a run that doesn't crash 
 - No reading takes its date and tank from above a line that has a date before its first `#`, or from
   above an unindented comment with only `#` signs, spaces and tabs before a date.
 - Standard output reads back as CSV, with the header and just those rows, whatever their cells hold.
-  Numbers are printed exactly, and a bound or a range never fills `value`.
+  Numbers are printed exactly, after any rounding, and a bound or a range never fills `value`.
 - Unless the output is lost, each row with a problem also gets a message, and the exit code is 1 if
   there are any and 0 if not. If a file, the table or the kits can't be used, no CSV is printed.
 
@@ -113,13 +118,15 @@ These hold for every diary, table and file of kits, on a run that doesn't crash 
   has no readings. Also, that other comments and unreadable lines don't end an entry.
 - That every well-formed reading is parsed, and that a sound table is accepted with all of its rows.
 - That a sound file of kits is accepted with all of its rows, and that each unsound one is refused.
+- Refusing a bad `--decimals`, and that a good one leaves standard error as it was.
 - Refusing a row between Fahrenheit and Celsius.
 - That the ranges for unknown units are the right ones, beyond the threefold rule above.
 - The words of each message, including its line number, and exit codes 2 and 3. So are the columns'
   names, the problem codes other than `unclear_basis`, and the `'` before a formula.
 
-The whole command is compared with models on generated tables, kits and diaries, and the built program
-is run on a diary of 300,000 lines, without kits and with a thousand of them.
+The whole command is compared with models on generated tables, kits and diaries, with and without
+`--decimals`. The built program is run on a diary of 300,000 lines: without kits, with a thousand of
+them, and rounded.
 
 Nothing can check that your labels are true to your kits, or that your other factors are right. That
 includes a nitrate factor that keeps its basis, in an unknown unit or in none. If such a row is wrong,
