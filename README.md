@@ -62,21 +62,24 @@ These hold for every diary, table and file of kits, on a run that doesn't crash 
 **Reading a line,** once it has been split into words:
 - A number is read exactly, and only if FORMAT.md allows it. So is a factor in the table.
 - A value that's accepted has the shape that it was written in: a bound, a range or one number.
-- No word before a comment is skipped. Each goes into the label, the value, the unit, the basis or
-  the kit's name.
-- Once its case and spacing are evened out, a label is the ion or nitrogen just when FORMAT.md says
-  so. Any other with `nitrat` or `NO3` in it is unclear. No label can overrule an `as N` or an
-  `as NO3` that follows the unit. A label is unclear too if its unit is found to name the other basis.
+- No word before a comment is skipped. Each is taken as part of the label, the value, the unit, the
+  basis or the kit's name.
+- A label means the ion or nitrogen just when FORMAT.md says so. Any other with `nitrat` or `NO3` in
+  it is unclear, and so is one whose unit is found to name the other basis.
+- No label can overrule an `as N` or an `as NO3` that follows the unit. But that the basis takes
+  effect, as in `nitrate 5 ppm as N` or `KH 80 ppm as CaCO3`, is only tested.
 
-**Kits,** once their rows have been read:
-- A reading that names a kit gets a row of that kit for its test, and is reported if there's none.
-  Any other gets the dated row for its test and tank that began last, as of its date, if there is one.
-  That's never a row from a later date or another tank, and the order of the rows never decides it.
+**Kits,** once their rows have been read. All nitrate is one test here, but any other label is a test
+of its own, so a kit for `NO2` does nothing for `NO2-N`.
+- A reading that names a kit gets that kit's row for its test, and is reported if there's none.
+- Any other gets the kit that was last brought into use for its test and tank, as of its date, if there
+  is one. That's never a kit from a later date or another tank, and the order of the rows never decides.
 - A reading with a kit is converted only on that kit's basis, and by the same factor as the kit's own
   unit. Only a bare nitrate takes its basis from the kit, and only a reading with no unit takes its unit.
 - `ND`, and a single number under the kit's limit, become that limit as an upper bound. No such number
   comes out as exact, and any other value stays as it's written.
-- A reading that fits its kit, under a valid heading, is always converted.
+- Under a valid heading, a reading is always converted if its basis and unit agree with its kit's,
+  unless it's an `ND` and the kit has no limit.
 - A line that can be read without `--kits`, and neither names a kit nor has one, converts in the same
   way with it. Without `--kits`, no kit has a part in any reading, and there's no `kit` column.
 
@@ -86,34 +89,38 @@ These hold for every diary, table and file of kits, on a run that doesn't crash 
 - A below-detection reading stays an upper bound above zero, and a range keeps two different ends.
 - Readings with one label, and all nitrate readings, come out under one label and in one unit.
 - In any one unit of weight, a number given as nitrogen comes out at least three times as large as
-  the same number given as the ion. Between the units that FORMAT.md lists, every nitrate factor is
-  within 15% of the true one. The table's rows are checked as they're read, to make sure of both.
-- No table is accepted that changes nitrate's basis by an unchecked factor. Each such factor is in
-  the range for its two units, or for its ratio to a row that keeps the basis. That too is checked as
-  the table is read.
+  the same number given as the ion.
+- Between the units that FORMAT.md calls known, every nitrate factor is within 15% of the true one.
+- A factor that changes nitrate's basis is always in FORMAT.md's range for it, either by itself or
+  compared with a row that keeps the basis.
+
+The last three hold because every table is checked as it's read, and refused if it breaks them.
 
 **Rounding,** once the option has been read:
 - Each converted number is rounded just as FORMAT.md says, and without `--decimals` none is.
 - However few the decimals, an upper bound stays above zero, and a range keeps two different ends.
-- `--decimals` changes no cell outside `value`, `low` and `high`, and no row's problem.
+- `--decimals` changes no cell outside `value`, `low` and `high`. In `problem`, what's proved is that
+  the same rows have one, and the same rows are `unclear_basis`.
 
 **Writing:**
-- Each line that's classed as a reading gets one row, in order, under the nearest heading above it,
-  or under none if that one can't be read or is commented out. The row has that line's conversion and
+- Each line that's taken for a reading gets one row, in order. The row has that line's conversion and
   any kit's name, or else its problem and no numbers or kit. A heading that can't be read gets a row
   too, and only blank lines and comments are ignored.
-- No reading takes its date and tank from above a line that has a date before its first `#`, or from
-  above an unindented comment with only `#` signs, spaces and tabs before a date.
+- A reading has the date and tank of the nearest heading above it, or none if that heading can't be
+  read or is commented out.
+- Any line with a `YYYY-MM-DD` date before its first `#` ends the entry above it. So does an unindented
+  comment that begins with such a date.
 - Standard output reads back as CSV, with the header and just those rows, whatever their cells hold.
   Numbers are printed exactly, after any rounding, and a bound or a range never fills `value`.
-- Unless the output is lost, each row with a problem also gets a message, and the exit code is 1 if
-  there are any and 0 if not. If a file, the table or the kits can't be used, no CSV is printed.
+- Once the CSV is written, the exit code is 1 if any row has a problem, and 0 if not. Each of those
+  rows is passed on for a message, though printing the message is only tested.
+- If a file, the table or the kits can't be used, no CSV is printed.
 
 ## What's only tested
 - Reading the options and the files, splitting them into lines, cells and words, and evening out the
   case and spacing of a label, a unit, a kit's name or a tank's.
 - Finding a basis in a unit such as `mg-N/L`, and taking it out. The rules on nitrate factors are
-  proved of the unit that's left.
+  proved of the unit that's left. The `N` in `Nmg/L` is missed: see [REVIEWS.md](REVIEWS.md).
 - Telling a heading from a reading by its indent, reading its date and tank, and reporting one that
   has no readings. Also, that other comments and unreadable lines don't end an entry.
 - That every well-formed reading is parsed, and that a sound table is accepted with all of its rows.
