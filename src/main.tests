@@ -660,3 +660,81 @@ test "rounding matches its model with kits" (plan: KitPlan, decimals: Decimals) 
     expect_only_rounding("-f f.csv --kits k.csv", decimals, expected.diary, expected.csv)
   })
 }
+
+const trace_factors = """
+  label,unit,multiply_by,to_label,to_unit
+  NO3,ppm,1,NO3,mg/L
+  NO3-N,mg/L,4.427,NO3,mg/L
+  NO2,ppm,1,NO2,mg/L
+  NO2-N,ppm,3.284,NO2,mg/L
+  ammonia,ppm,1,ammonia,mg/L
+  PO4,ppb,0.001,PO4,mg/L
+  pH,,1,pH,
+  """
+
+test "rounding hides no ammonia, and moves no bound inward" with scenarios {
+  diary = """
+    2027-01-03 Reef
+      ammonia 0.25 ppm
+      ammonia 0
+      ammonia 0.25-1
+      ammonia >0.4
+      ammonia 0.999
+      ammonia 1.5
+      NO3-N <0.5 mg/L
+      NO3 >2.5 ppm
+      pH 7.8-9.2
+      NO3 0-5 ppm
+      PO4 0 ppb
+    """
+  output = """
+    2,2027-01-03,Reef,ammonia,exact,0.25,,,mg/L,,ammonia 0.25 ppm,API
+    3,2027-01-03,Reef,ammonia,below,,,0.25,mg/L,,ammonia 0,API
+    4,2027-01-03,Reef,ammonia,range,,0.25,1,mg/L,,ammonia 0.25-1,API
+    5,2027-01-03,Reef,ammonia,above,,0.4,,mg/L,,ammonia >0.4,API
+    6,2027-01-03,Reef,ammonia,exact,0.999,,,mg/L,,ammonia 0.999,API
+    7,2027-01-03,Reef,ammonia,exact,2,,,mg/L,,ammonia 1.5,API
+    8,2027-01-03,Reef,NO3,below,,,3,mg/L,,NO3-N <0.5 mg/L,
+    9,2027-01-03,Reef,NO3,above,,2,,mg/L,,NO3 >2.5 ppm,
+    10,2027-01-03,Reef,pH,range,,7,10,,,pH 7.8-9.2,
+    11,2027-01-03,Reef,NO3,range,,0,5,mg/L,,NO3 0-5 ppm,
+    12,2027-01-03,Reef,PO4,exact,0,,,mg/L,,PO4 0 ppb,
+    """
+  with_tool(() => {
+    write_file("f.csv", trace_factors)
+    write_file("k.csv", "{kit_columns}\nAPI,ammonia,ppm,0.25,,2026-01-01\n")
+    expect run_command("--factors f.csv --kits k.csv --decimals 0", input: diary)
+      == CommandResult { stdout: "{header.trim()},kit\n{output}\n" }
+  })
+}
+
+test "a number under one step is left unrounded, in any column" with scenarios {
+  diary = """
+    2027-01-03 Reef
+      PO4 30 ppb
+      PO4 149 ppb
+      PO4 <20 ppb
+      PO4 <100 ppb
+      PO4 <101 ppb
+      PO4 60-120 ppb
+      ammonia 0.25-0.5 ppm
+      NO3-N 0.05 mg/L
+      NO3-N 0.01 mg/L
+    """
+  output = """
+    2,2027-01-03,Reef,PO4,exact,0.03,,,mg/L,,PO4 30 ppb
+    3,2027-01-03,Reef,PO4,exact,0.1,,,mg/L,,PO4 149 ppb
+    4,2027-01-03,Reef,PO4,below,,,0.02,mg/L,,PO4 <20 ppb
+    5,2027-01-03,Reef,PO4,below,,,0.1,mg/L,,PO4 <100 ppb
+    6,2027-01-03,Reef,PO4,below,,,0.2,mg/L,,PO4 <101 ppb
+    7,2027-01-03,Reef,PO4,range,,0.06,0.2,mg/L,,PO4 60-120 ppb
+    8,2027-01-03,Reef,ammonia,range,,0.2,0.5,mg/L,,ammonia 0.25-0.5 ppm
+    9,2027-01-03,Reef,NO3,exact,0.2,,,mg/L,,NO3-N 0.05 mg/L
+    10,2027-01-03,Reef,NO3,exact,0.04427,,,mg/L,,NO3-N 0.01 mg/L
+    """
+  with_tool(() => {
+    write_file("f.csv", trace_factors)
+    expect run_command("--factors f.csv --decimals 1", input: diary)
+      == CommandResult { stdout: "{header}{output}\n" }
+  })
+}
