@@ -40,6 +40,23 @@ spec fn is_rounded(after: Value<Product>, before: Value<Product>, step: Step) ->
   }
 }
 
+spec fn keeps_trace(after: Product, before: Product) -> Bool {
+  (after.units > 0) == (before.units > 0)
+}
+
+// Nothing above zero becomes zero, and a bound or a range takes in all that it did before.
+spec fn says_no_more(after: Value<Product>, before: Value<Product>) -> Bool {
+  match before {
+    :exact(number) => after is :exact(shown) and keeps_trace(shown, number)
+    :below(high) => after is :below(shown) and shown.units >= high.units
+    :above(low) => after is :above(shown) and shown.units <= low.units and keeps_trace(shown, low)
+    :between(low, high) => after is :between(new_low, new_high)
+      and new_low.units <= low.units
+      and keeps_trace(new_low, low)
+      and new_high.units >= high.units
+  }
+}
+
 fn to_multiple(number: Product, step: Step, direction: Round) -> Product {
   claim if direction == :half_up { result.units == nearest_multiple(number, step) }
   claim if direction == :floor { result.units == multiple_below(number, step) }
@@ -55,6 +72,8 @@ pub fn round(value: Value<Product>, decimals: Decimals?) -> Value<Product> {
     none => result == value
     some(count) => is_rounded(result, value, 10.power(18 - count))
   }
+
+  claim says_no_more(result, value)
 
   // However few the decimals, a bound doesn't vanish, and a range doesn't close.
   claim if value is :below(limit) and limit.units > 0 {
