@@ -183,20 +183,21 @@ products, so they may show more digits than the kit can tell. They never have ze
 decimals, or a bare point. A cell that a spreadsheet would run as a formula gets a `'` in front.
 
 ## Rounding
-With `--decimals N`, from 0 to 9, the numbers in `value`, `low` and `high` are rounded to N decimals: to
-the nearest, and a half goes up. Each is rounded once, after it has been converted, so a reading is
-compared with its kit's `lowest` as it was written. No other cell changes, and no report.
+With `--decimals N`, from 0 to 9, the numbers in `value`, `low` and `high` are rounded to N decimals.
+Each is rounded once, after it has been converted, so a reading is compared with its kit's `lowest` as
+it was written. No other cell changes, and no report.
 
-Where the nearest would lose a bound or a range, and only there, it's rounded outward:
-- A `below` whose `high` would be 0 is rounded up.
-- A `range` whose ends would be equal has `low` rounded down, and `high` rounded up.
+- A number under one step of the last decimal is left unrounded, in all three columns. That step is 1
+  with `--decimals 0`, and 0.1 with `--decimals 1`.
+- Otherwise `high` is rounded up, and `low` down. `value` goes to the nearest, and a half goes up.
 
 | Converted | With `--decimals 1` |
 |-|-|
 | `7.25` | `7.3` |
 | `9.95` | `10` |
-| `0.02` | `0` |
-| `<2.2135` | `<2.2` |
-| `<0.02` | `<0.1` |
+| `0.02` | `0.02` |
+| `<2.2135` | `<2.3` |
+| `<0.02` | `<0.02` |
+| `>8.854` | `>8.8` |
 | `4.427-8.854` | `4.4-8.9` |
-| `7.21-7.24` | `7.2-7.3` |
+| `0.06-0.12` | `0.06-0.2` |

@@ -1,15 +1,5 @@
 # Notes
 
-## Open questions
-- **What should `--decimals` do where the nearest would make a bound zero, or close a range?** The
-  ticket says the nearest, but rules 3 and 4 outrank it. So just those readings are rounded outward.
-  With `--decimals 0`, `<0.25` is below 1 and not below 0, and `7.2-7.4` is 7 to 8 and not 7 to 7.
-  They could keep more decimals instead.
-- **Should every bound and range be rounded outward?** The others go to the nearest, as the ticket
-  says. So with `--decimals 0`, `<2.4` is below 2, which is more than the kit could tell.
-- **Should a small exact number be kept from rounding to 0?** It isn't. With `--decimals 0`,
-  `ammonia 0.25` is an exact 0, even if its kit's `lowest` is 0.25.
-
 ## Rules that must always hold
 1. Nitrate and nitrate-as-nitrogen are never confused: a reading is converted only by the factor for
    its own label and unit, with its kit giving any basis or unit that it leaves out, and a table is
@@ -30,6 +20,7 @@
     names no kit, and there's no `kit` column.
 12. `--decimals` changes no cell outside `value`, `low` and `high`, and no line's report.
 13. Without `--decimals`, no number is rounded.
+14. Rounding never turns a number above zero into zero, lowers a `high` or raises a `low`.
 
 ## Other rules
 FORMAT.md gives the rules for the diary, the table, the kits and the output. Beyond those:

@@ -41,12 +41,11 @@ or without `--kits`.
     tmp/main --factors example/factors.csv --kits example/kits.csv --decimals 1 example/kit_diary.txt
 
 That prints the same as [example/rounded.csv](example/rounded.csv), where 11.0675 has become `11.1`.
-Numbers go to the nearest, and a half goes up. But an upper bound never becomes zero, and a range never
-closes: with `--decimals 0`, `<0.25` comes out as below 1, and `7.2-7.4` as 7 to 8.
+An exact number goes to the nearest, and a half goes up. Bounds and ranges go outward: with
+`--decimals 0`, `<2.2` comes out as below 3, and `7.2-7.4` as 7 to 8. A number under one step of the
+last decimal is left unrounded, so `0.25` stays 0.25.
 
 ## Limits
-- Choose enough decimals for your finest kit. With `--decimals 0`, `ammonia 0.25 ppm` is an exact 0,
-  and `<2.4` is below 2. The `original` column still has what you wrote.
 - No rule can spot every intended heading. An indented `Jan 6 Pond` has no `YYYY-MM-DD` date, so it's
   reported as a reading, and the readings under it go to the tank above. They do so with no report
   under `# Jan 6 Pond`, `# Mon 2027-01-04 Pond` or any indented comment.
@@ -98,6 +97,7 @@ The last three hold because every table is checked as it's read, and refused if 
 
 **Rounding,** once the option has been read:
 - Each converted number is rounded just as FORMAT.md says, and without `--decimals` none is.
+- No number above zero becomes zero, no `high` is lowered, and no `low` is raised.
 - However few the decimals, an upper bound stays above zero, and a range keeps two different ends.
 - `--decimals` changes no cell outside `value`, `low` and `high`. In `problem`, what's proved is that
   the same rows have one, and the same rows are `unclear_basis`.

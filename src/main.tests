@@ -615,11 +615,11 @@ test "rounding never takes an upper bound to zero, or closes a range" with scena
       nitrate 0.1
     """
   output = """
-    2,2027-01-03,Reef,NO3,below,,,1,mg/L,,nitrate ND,Hach
-    3,2027-01-03,Reef,NO3,below,,,1,mg/L,,nitrate 0,Hach
-    4,2027-01-03,Reef,KH,below,,,1,dKH,,KH <5 ppm,
+    2,2027-01-03,Reef,NO3,below,,,0.4427,mg/L,,nitrate ND,Hach
+    3,2027-01-03,Reef,NO3,below,,,0.4427,mg/L,,nitrate 0,Hach
+    4,2027-01-03,Reef,KH,below,,,0.28,dKH,,KH <5 ppm,
     5,2027-01-03,Reef,pH,range,,7,8,,,pH 7.2-7.4,
-    6,2027-01-03,Reef,NO3,exact,0,,,mg/L,,nitrate 0.1,Hach
+    6,2027-01-03,Reef,NO3,exact,0.4427,,,mg/L,,nitrate 0.1,Hach
     """
   with_tool(() => {
     write_file("k.csv", "{kit_columns}\nHach,NO3-N,mg/L,0.1,,2027-01-01\n")

@@ -1,4 +1,4 @@
-// Rounds a converted value for --decimals, without taking a bound to zero or closing a range.
+// Rounds a converted value for --decimals, without hiding a trace or moving a bound inward.
 import ./value { Product, Value }
 
 pub type Decimals = Int where 0 <= it <= 9
@@ -18,25 +18,25 @@ spec fn nearest_multiple(number: Product, step: Step) -> Int {
   if number.units - below < above - number.units { below } else { above }
 }
 
+spec fn rounded_units(number: Product, step: Step, direction: Round) -> Int {
+  if number.units < step { return number.units }
+  match direction {
+    :floor => multiple_below(number, step)
+    :ceiling => multiple_above(number, step)
+    else => nearest_multiple(number, step)
+  }
+}
+
 // The same kind of value, with its numbers rounded as FORMAT.md says.
 spec fn is_rounded(after: Value<Product>, before: Value<Product>, step: Step) -> Bool {
   match before {
-    :exact(number) => after is :exact(shown) and shown.units == nearest_multiple(number, step)
-    :above(limit) => after is :above(shown) and shown.units == nearest_multiple(limit, step)
-    :below(limit) => {
-      nearest = nearest_multiple(limit, step)
-      after is :below(shown)
-        and shown.units == if nearest == 0 { multiple_above(limit, step) } else { nearest }
-    }
-    :between(low, high) => {
-      :between(new_low, new_high) = after else return false
-      (nearest_low, nearest_high) = (nearest_multiple(low, step), nearest_multiple(high, step))
-      if nearest_low == nearest_high {
-        new_low.units == multiple_below(low, step) and new_high.units == multiple_above(high, step)
-      } else {
-        new_low.units == nearest_low and new_high.units == nearest_high
-      }
-    }
+    :exact(number) =>
+      after is :exact(shown) and shown.units == rounded_units(number, step, :half_up)
+    :above(low) => after is :above(shown) and shown.units == rounded_units(low, step, :floor)
+    :below(high) => after is :below(shown) and shown.units == rounded_units(high, step, :ceiling)
+    :between(low, high) => after is :between(new_low, new_high)
+      and new_low.units == rounded_units(low, step, :floor)
+      and new_high.units == rounded_units(high, step, :ceiling)
   }
 }
 
@@ -57,16 +57,16 @@ spec fn says_no_more(after: Value<Product>, before: Value<Product>) -> Bool {
   }
 }
 
-fn to_multiple(number: Product, step: Step, direction: Round) -> Product {
-  claim if direction == :half_up { result.units == nearest_multiple(number, step) }
-  claim if direction == :floor { result.units == multiple_below(number, step) }
-  claim if direction == :ceiling { result.units == multiple_above(number, step) }
+// A number under one step is left as it is, since it could only become zero or a whole step.
+fn round_number(number: Product, step: Step, direction: Round) -> Product {
+  claim if direction is :half_up | :floor | :ceiling {
+    result.units == rounded_units(number, step, direction)
+  }
 
+  if number.units < step { return number }
   Product { units: (number.units.div_round(step, direction) else never) * step }
 }
 
-// Each number goes to the nearest. If that would lose a bound or a range, it's rounded outward, so
-// that it still takes in all that the reading did.
 pub fn round(value: Value<Product>, decimals: Decimals?) -> Value<Product> {
   claim match decimals {
     none => result == value
@@ -86,16 +86,10 @@ pub fn round(value: Value<Product>, decimals: Decimals?) -> Value<Product> {
 
   step = 10.pow(18 - (decimals else return value))
   match value {
-    :exact(number) => :exact(to_multiple(number, step, :half_up))
-    :above(limit) => :above(to_multiple(limit, step, :half_up))
-    :below(limit) => {
-      nearest = to_multiple(limit, step, :half_up)
-      :below(if nearest.units > 0 { nearest } else { to_multiple(limit, step, :ceiling) })
-    }
-    :between(low, high) => {
-      (new_low, new_high) = (to_multiple(low, step, :half_up), to_multiple(high, step, :half_up))
-      if new_low != new_high { return :between(new_low, new_high) }
-      :between(to_multiple(low, step, :floor), to_multiple(high, step, :ceiling))
-    }
+    :exact(number) => :exact(round_number(number, step, :half_up))
+    :above(low) => :above(round_number(low, step, :floor))
+    :below(high) => :below(round_number(high, step, :ceiling))
+    :between(low, high) =>
+      :between(round_number(low, step, :floor), round_number(high, step, :ceiling))
   }
 }

@@ -19,31 +19,28 @@ fn CutNumber.upward(self) -> i128 {
   if @dropped.bytes.any(digit => digit != '0') { @kept + 1 } else { @kept }
 }
 
-// Returns the numbers for the columns value, low and high.
-fn rounded_numbers(cells: [Str], places: Int) -> List<i128?> {
-  match cells[4] {
-    "exact" => [CutNumber(cells[5], places).nearest(), none, none]
-    "above" => [none, CutNumber(cells[6], places).nearest(), none]
-    "below" => {
-      high = CutNumber(cells[7], places)
-      [none, none, max(high.nearest(), 1)]
-    }
-    "range" => {
-      (low, high) = (CutNumber(cells[6], places), CutNumber(cells[7], places))
-      if low.nearest() == high.nearest() { return [none, low.kept, high.upward()] }
-      [none, low.nearest(), high.nearest()]
-    }
-    else => [none, none, none]
+type Column = value | low | high
+
+fn round_cell(cell: Str, column: Column, places: Int) -> Text {
+  if cell == "" { return "" }
+  number = CutNumber(cell, places)
+  if number.kept == 0 { return cell }
+
+  digits = match column {
+    :value => number.nearest()
+    :low => number.kept
+    :high => number.upward()
   }
+
+  with_point(digits, places)
 }
 
 pub fn round_csv(csv: Str, places: Int) -> Text {
   var rounded = "{csv.lines()[0]}\n"
   for line in csv.lines()[1..] {
     cells = line.split(',').list()
-    numbers = rounded_numbers(cells, places)
-    texts = numbers.map(number => number.map(units => with_point(units, places)) else "")
-    rounded += "{cells[..5].join(",")},{texts.join(",")},{cells[8..].join(",")}\n"
+    numbers = Column.all.map(column => round_cell(cells[5 + Int(column)], column, places))
+    rounded += "{cells[..5].join(",")},{numbers.join(",")},{cells[8..].join(",")}\n"
   }
 
   rounded

@@ -22,7 +22,7 @@ test "$(grep -c ',below,,,2.2135,.*,kit7[0-9][0-9]$' out)" = 100000
 test "$(grep -c ',range,,4.427,8.854,.*,kit999$' out)" = 100000
 
 "$PROGRAM" --factors factors.csv --kits kits.csv --decimals 1 diary.txt > out
-test "$(grep -c ',below,,,2.2,' out)" = 100000
+test "$(grep -c ',below,,,2.3,' out)" = 100000
 test "$(grep -c ',range,,4.4,8.9,' out)" = 100000
 
 awk 'BEGIN {
