@@ -240,15 +240,15 @@ const kit_factors = """
 
 const kit_columns = "kit,label,unit,lowest,tank,since"
 
-fn run_by_kits(kits: Str, diary: Str) -> CommandResult {
-  write_file("f.csv", kit_factors)
+fn run_by_kits(kits: Str, diary: Str, factors: Str = kit_factors) -> CommandResult {
+  write_file("f.csv", factors)
   write_file("k.csv", kits)
   run_command("--factors f.csv --kits k.csv", input: diary)
 }
 
 // Each report is a line's number, and the start of its message.
-fn expect_by_kits(kits: Str, diary: Str, output: Str, reports: [Str]) {
-  ran = run_by_kits(kits, diary)
+fn expect_by_kits(kits: Str, diary: Str, output: Str, reports: [Str], factors: Str = kit_factors) {
+  ran = run_by_kits(kits, diary, factors)
   expect (ran.exit_code, ran.stdout) == (1, "{header.trim()},kit\n{output}\n")
   expect ran.stderr.lines().size == reports.size
   for at, message in ran.stderr.lines() {
@@ -737,4 +737,50 @@ test "a number under one step is left unrounded, in any column" with scenarios {
     expect run_command("--factors f.csv --decimals 1", input: diary)
       == CommandResult { stdout: "{header}{output}\n" }
   })
+}
+
+test "a zero that no kit covers is reported, if its test has a limit" with scenarios {
+  kits = """
+    kit,label,unit,lowest,tank,since
+    Hach,NO3-N,mg/L,0.5,Reef,2026-01-01
+    API,NO2,ppm,0.25,,2026-01-01
+    API,ammonia,ppm,0.25,,
+    shop,NO3,ppm,,,
+    shop,PO4,ppb,,,
+    """
+  diary = """
+    2027-01-03 Reef
+      NO3-N 0 mg/L
+      NO2-N 0.0 ppm
+      ammonia 0 ppm
+      nitrate 0 [shop]
+      PO4 0 ppb
+    2027-01-03 Reef # water change
+      NO3-N 0 mg/L
+      NO3-N 0.2 mg/L
+      NO3 0-5 ppm
+      nitrate 0 ppm
+    # 2027-01-04 Pond
+      ammonia 0 ppm
+    """
+  output = """
+    2,2027-01-03,Reef,NO3,below,,,2.2135,mg/L,,NO3-N 0 mg/L,Hach
+    3,2027-01-03,Reef,,,,,,,unknown_kit,NO2-N 0.0 ppm,
+    4,2027-01-03,Reef,,,,,,,unknown_kit,ammonia 0 ppm,
+    5,2027-01-03,Reef,NO3,exact,0,,,mg/L,,nitrate 0 [shop],shop
+    6,2027-01-03,Reef,PO4,exact,0,,,mg/L,,PO4 0 ppb,
+    8,2027-01-03,Reef # water change,,,,,,,unknown_kit,NO3-N 0 mg/L,
+    9,2027-01-03,Reef # water change,NO3,exact,0.8854,,,mg/L,,NO3-N 0.2 mg/L,
+    10,2027-01-03,Reef # water change,NO3,range,,0,5,mg/L,,NO3 0-5 ppm,
+    11,2027-01-03,Reef # water change,,,,,,,unclear_basis,nitrate 0 ppm,
+    13,,,,,,,,,no_heading,ammonia 0 ppm,
+    """
+  reports: List<Str> = [
+    "3: no kit covers this zero",
+    "4: no kit covers this zero",
+    "8: no kit covers this zero",
+    "11: unclear",
+    "13: this reading isn't under",
+  ]
+  with_tool(() => expect_by_kits(kits, diary, output, reports, trace_factors))
 }
