@@ -173,6 +173,19 @@ fn convert_line(line: Str, heading: Heading?, conversions: Table, kits: Kits?) -
   claim if heading is none { result is :reported(_) }
   claim is_outcome_of(result, line, heading, conversions, kits)
 
+  // If the kits give a test a detection limit, a zero for it is exact only by a kit that has none.
+  claim if kits is some(described)
+      and result is :converted(shown, name)
+      and shown.value is :exact(number)
+      and number.units == 0
+      and described.gives_limit(shown.caption.label, conversions) {
+    any kit in described.rows {
+      name == kit.spelling
+        and kit.lowest is none
+        and kit.comes_out_as(shown.caption.label, conversions)
+    }
+  }
+
   outcome: Outcome = {
     (parsed, kit) = read_in_full(line, heading, conversions, kits)
     :converted(conversions.convert(parsed), kit?.spelling)

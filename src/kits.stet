@@ -102,6 +102,15 @@ pub spec fn Kits.is_latest(self, kit: Kit, label: Label, date: time.Date, tank: 
   }
 }
 
+pub spec fn Kit.comes_out_as(self, to_label: Str, conversions: Table) -> Bool {
+  any row in conversions.rows { row.source == @quantity and row.caption.label == to_label }
+}
+
+// Some row gives a limit for this test of the output, whatever its own label, tank and date.
+pub spec fn Kits.gives_limit(self, to_label: Str, conversions: Table) -> Bool {
+  any kit in @rows { kit.lowest is not none and kit.comes_out_as(to_label, conversions) }
+}
+
 // Writes out in full a reading of this kit's test.
 pub fn Kit.complete(self, written: Shorthand, conversions: Table) -> Reading {
   claim succeeds == @accepts(written, conversions)
