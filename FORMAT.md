@@ -152,6 +152,10 @@ and ends its entry. Such a kit still works by its `since`.
 Any other reading uses, of its test's dated rows that have its tank or no tank, the one with the latest
 `since` on or before its date. If there's none, it's treated as it would be without `--kits`.
 
+But a reading with no kit that would come out as an exact 0 is `unknown_kit`, if any row of the kits,
+dated or not, has a `lowest` and comes out under the same `to_label`. So with a limit for `NO2` alone,
+`NO2-N 0 ppm` is reported if the table converts both to `NO2`. Any other problem comes first.
+
 ## What the kit does
 - A bare `nitrate` or `nitrates` takes the kit's basis. Other unclear labels stay unclear, and a
   reading whose label or unit contradicts its kit's basis is `unclear_basis` too.

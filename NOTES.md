@@ -21,6 +21,8 @@
 12. `--decimals` changes no cell outside `value`, `low` and `high`, and no line's report.
 13. Without `--decimals`, no number is rounded.
 14. Rounding never turns a number above zero into zero, lowers a `high` or raises a `low`.
+15. If the kits give a test a detection limit, a zero for it is exact only by a kit that has none.
+    Here a test is all that comes out under one `to_label`.
 
 ## Other rules
 FORMAT.md gives the rules for the diary, the table, the kits and the output. Beyond those:
@@ -29,7 +31,8 @@ FORMAT.md gives the rules for the diary, the table, the kits and the output. Bey
   be joined. The output has LF, and no mark.
 - Runs of spaces in a tank's name become one space. Its case is kept.
 - A line with several problems is reported once, and its own problem comes before a missing heading.
-  An unknown kit comes first in a line that can be read, then an `ND` with no limit, the basis and the unit.
+  An unknown kit's name comes first in a line that can be read, then an `ND` with no limit, the basis
+  and the unit. A zero that no kit covers comes last, after a missing heading.
 - A reading with no valid heading has no date or tank, so it has a kit only if it names one.
 - `ND` is the value only in a line where no word begins as a number or a bound does. So `Nd 5 ppb` is
   still neodymium. Of two `ND`s, the last is the value.

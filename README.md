@@ -49,8 +49,11 @@ last decimal is left unrounded, so `0.25` stays 0.25.
 - No rule can spot every intended heading. An indented `Jan 6 Pond` has no `YYYY-MM-DD` date, so it's
   reported as a reading, and the readings under it go to the tank above. They do so with no report
   under `# Jan 6 Pond`, `# Mon 2027-01-04 Pond` or any indented comment.
-- If a test's kits are listed by tank, a reading in any other tank, or a misspelled one, has no kit.
-  Its `NO3 0 ppm` is then exact, as it is without `--kits`, and its `kit` column is blank.
+- A reading has no kit in a tank that its test's kits don't list, or a misspelled one, before their
+  `since`, or under another label. Its exact zero is then reported, if any kit with a `lowest` comes out
+  under the same `to_label`. But any other number under that limit, such as `NO3-N 0.2 mg/L` where the
+  limit is 0.5, comes out as exact with no report, and only its blank `kit` column tells. So does a zero
+  under another `to_label`, as when your table keeps `nitrite` apart from `NO2`.
 - Temperatures aren't converted between scales, so keep them in one. A table with a row from
   Fahrenheit to Celsius, or the reverse, is refused. Only these spellings are caught, in any case: `F`,
   `°F`, `degF` and `Fahrenheit`, and `C`, `°C`, `degC` and `Celsius`. Any other gives wrong numbers.
@@ -69,7 +72,7 @@ These hold for every diary, table and file of kits, on a run that doesn't crash 
   effect, as in `nitrate 5 ppm as N` or `KH 80 ppm as CaCO3`, is only tested.
 
 **Kits,** once their rows have been read. All nitrate is one test here, but any other label is a test
-of its own, so a kit for `NO2` does nothing for `NO2-N`.
+of its own, so a kit for `NO2` is never used for `NO2-N`.
 - A reading that names a kit gets that kit's row for its test, and is reported if there's none.
 - Any other gets the kit that was last brought into use for its test and tank, as of its date, if there
   is one. That's never a kit from a later date or another tank, and the order of the rows never decides.
@@ -79,8 +82,11 @@ of its own, so a kit for `NO2` does nothing for `NO2-N`.
   comes out as exact, and any other value stays as it's written.
 - Under a valid heading, a reading is always converted if its basis and unit agree with its kit's,
   unless it's an `ND` and the kit has no limit.
-- A line that can be read without `--kits`, and neither names a kit nor has one, converts in the same
-  way with it. Without `--kits`, no kit has a part in any reading, and there's no `kit` column.
+- If any kit with a limit comes out under a `to_label`, a zero under it is exact only by a kit that has
+  none. One with no kit is reported.
+- Apart from such a zero, a line that can be read without `--kits`, and neither names a kit nor has one,
+  converts in the same way with it. Without `--kits`, no kit has a part in any reading, and there's no
+  `kit` column.
 
 **Converting,** once any kit has filled in the reading, and before any rounding:
 - A reading is converted only by the row for its own label and unit, by exact multiplication. One

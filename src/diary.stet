@@ -104,16 +104,7 @@ spec fn is_outcome_of(
     if kit_for(written, heading, described) returns chosen {
       match chosen {
         some(kit) => is_outcome_by_kit(outcome, written, kit, heading, conversions)
-        none => match written.value {
-          some(measured) => is_conversion_of(
-            outcome,
-            Reading { quantity: written.quantity, value: measured },
-            none,
-            heading,
-            conversions,
-          )
-          none => outcome is :reported(:bad_reading(_))
-        }
+        none => is_outcome_by_no_kit(outcome, written, heading, conversions, described)
       }
     } else {
       outcome is :reported(:bad_for_kit(:unknown_kit))
@@ -135,6 +126,26 @@ spec fn is_outcome_by_kit(
   } else {
     outcome is :reported(:bad_for_kit(_) | :unclear_basis | :no_factor)
   }
+}
+
+spec fn is_outcome_by_no_kit(
+  outcome: Outcome,
+  written: Shorthand,
+  heading: Heading?,
+  conversions: Table,
+  kits: Kits,
+) -> Bool {
+  measured = written.value else return outcome is :reported(:bad_reading(_))
+  spec has_limit = any row in conversions.rows {
+    row.source == written.quantity and kits.gives_limit(row.caption.label, conversions)
+  }
+
+  if measured == :exact(0) and has_limit and heading is not none {
+    return outcome is :reported(:bad_for_kit(:uncovered_zero))
+  }
+
+  full = Reading { quantity: written.quantity, value: measured }
+  is_conversion_of(outcome, full, none, heading, conversions)
 }
 
 // This is all that happens without --kits.
@@ -199,7 +210,14 @@ fn convert_line(line: Str, heading: Heading?, conversions: Table, kits: Kits?) -
     })
   }
 
-  if heading is none { :reported(:no_heading) } else { outcome }
+  if heading is none { return :reported(:no_heading) }
+  if outcome is :converted(shown, none)
+      and kits is some(described)
+      and described.is_doubtful_zero(shown, conversions) {
+    return :reported(:bad_for_kit(:uncovered_zero))
+  }
+
+  outcome
 }
 
 // Returns the reading with all that its kit adds, and that kit.

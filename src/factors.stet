@@ -10,6 +10,8 @@ pub data Caption { label: Text, unit: Text }
 pub data Conversion { source: Quantity, factor: Factor, target: Quantity, caption: Caption }
 pub data Converted { quantity: Quantity, caption: Caption, value: Value<Product> }
 
+pub fn Converted.is_exact_zero(self) -> Bool { @value is :exact(number) and number.units == 0 }
+
 pub type Table { pub readonly rows: List<Conversion> = [] }
   claim every row in @rows { row.flaw() is none }
   claim every i in 0..@rows.size, j in 0..i { clash(@rows[j], @rows[i]) is none }

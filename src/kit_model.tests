@@ -3,15 +3,21 @@
 // kind, so that rows and readings often meet.
 import ./model { with_point }
 
-type Substance = ion | nitrogen | ammonia | acidity
+type Substance = ion | nitrogen | ammonia | ammonia_n | acidity
 
 table Substance.test(self) -> Str {
   :ion or :nitrogen => "NO3"
   :ammonia          => "ammonia"
+  :ammonia_n        => "NH3-N"
   :acidity          => "pH"
 }
 
-// The rows of the table of factors. Each converts to its test, in mg/L.
+// NH3-N has kits of its own, but comes out with ammonia.
+fn Substance.to_label(self) -> Text {
+  if self == :ammonia_n { "ammonia" } else { @test() }
+}
+
+// The rows of the table of factors. Each converts to its to_label, in mg/L.
 table Scale     | substance: Substance | label: Str | unit: Str | thousandths: Int {
   ion_ppm       | :ion                 | "NO3"      | "ppm"     | 1000
   nitrogen_ppm  | :nitrogen            | "NO3-N"    | "ppm"     | 4427
@@ -22,6 +28,7 @@ table Scale     | substance: Substance | label: Str | unit: Str | thousandths: I
   nitrogen_mmol | :nitrogen            | "NO3-N"    | "mmol/L"  | 62_000
   ammonia_ppm   | :ammonia             | "ammonia"  | "ppm"     | 1000
   ammonia_ppb   | :ammonia             | "ammonia"  | "ppb"     | 1
+  ammonia_n     | :ammonia_n           | "NH3-N"    | "ppm"     | 1216
   acidity       | :acidity             | "pH"       | ""        | 1000
 }
 
@@ -33,6 +40,7 @@ table Wording | text: Str       | test: Str | substance: Substance? {
   nitrogen    | "nitrate  as N" | "NO3"     | :nitrogen
   muddled     | "NO3 (N)"       | "NO3"     | none
   ammonia     | "Ammonia"       | "ammonia" | :ammonia
+  ammonia_n   | "nh3-n"         | "NH3-N"   | :ammonia_n
   acidity     | "ph"            | "pH"      | :acidity
 }
 
@@ -160,7 +168,12 @@ fn Jotting.cells(self, kit: Row?) -> Text {
     :range => "range,,{number},{top}"
   }
 
-  "{substance.test()},{cells},mg/L"
+  "{substance.to_label()},{cells},mg/L"
+}
+
+fn is_zero_with_limit(cells: Str, rows: [Row]) -> Bool {
+  limited = rows.filter(row => row.lowest is not none)
+  limited.any(row => cells.starts_with("{row.scale.substance.to_label()},exact,0,"))
 }
 
 pub type KitModel {
@@ -176,7 +189,7 @@ pub fn KitModel.new(plan: KitPlan) -> KitModel {
   var model = KitModel {}, rows = List<Row>()
   for scale in Scale.all {
     factor = with_point(scale.thousandths, 3)
-    model.factors += "{scale.label},{scale.unit},{factor},{scale.substance.test()},mg/L\n"
+    model.factors += "{scale.label},{scale.unit},{factor},{scale.substance.to_label()},mg/L\n"
   }
 
   for row in plan.rows {
@@ -204,6 +217,7 @@ fn KitModel.add_entry(edit self, entry: Entry, rows: [Row]) {
     @csv += {
       cells = jotting.cells(kit)
       if entry.day is none { fail Reported { code: "no_heading" } }
+      if kit is none and is_zero_with_limit(cells, rows) { fail Reported { code: "unknown_kit" } }
       "{line},{place},{cells},,{jotting.text()},{kit?.brand.in_kits else ""}\n"
     } catch Reported(problem) {
       @reported_lines.push("{line}")

@@ -1,7 +1,7 @@
 // The user's test kits: which of them took a reading, and what it adds to that reading.
 import time
 import unicode
-import ./factors { Table, Unconverted }
+import ./factors { Converted, Table, Unconverted }
 import ./quantity { Label, Quantity }
 import ./reading { Reading, Shorthand }
 import ./value { Limit, Measured }
@@ -30,7 +30,7 @@ pub type Kits { pub readonly rows: List<Kit> = [] }
 pub type Clash = kit_differs | same_start | one_has_tank
 
 // Why a reading doesn't fit the kits.
-pub type KitError = unknown_kit | no_limit | other_basis | wrong_unit
+pub type KitError = unknown_kit | uncovered_zero | no_limit | other_basis | wrong_unit
 
 fn clash(a: Kit, b: Kit) -> Clash? {
   if not a.quantity.label.is_same_test(b.quantity.label) { return none }
@@ -102,13 +102,29 @@ pub spec fn Kits.is_latest(self, kit: Kit, label: Label, date: time.Date, tank: 
   }
 }
 
+// Whether it's a zero that may only mean "under the limit", which nothing but its kit could settle.
+pub fn Kits.is_doubtful_zero(self, shown: Converted, conversions: Table) -> Bool {
+  claim result == (shown.is_exact_zero() and @gives_limit(shown.caption.label, conversions))
+
+  shown.is_exact_zero()
+    and conversions.rows.any(
+      row => row.caption.label == shown.caption.label and @has_limit_for(row.source)
+    )
+}
+
+fn Kits.has_limit_for(self, quantity: Quantity) -> Bool {
+  @rows.any(kit => kit.lowest is not none and kit.quantity == quantity)
+}
+
 pub spec fn Kit.comes_out_as(self, to_label: Str, conversions: Table) -> Bool {
   any row in conversions.rows { row.source == @quantity and row.caption.label == to_label }
 }
 
 // Some row gives a limit for this test of the output, whatever its own label, tank and date.
 pub spec fn Kits.gives_limit(self, to_label: Str, conversions: Table) -> Bool {
-  any kit in @rows { kit.lowest is not none and kit.comes_out_as(to_label, conversions) }
+  any kit in @rows {
+    kit.lowest is not none and kit.comes_out_as(to_label, conversions)
+  }
 }
 
 // Writes out in full a reading of this kit's test.

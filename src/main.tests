@@ -282,9 +282,9 @@ test "a reading uses the kit that was in use on its date" with scenarios {
     6,2026-12-31,Reef,NO3,range,,10,20,mg/L,,Nitrates: 10-20 ppm,API
     7,2026-12-31,Reef,ammonia,below,,,0.25,mg/L,,ammonia ND,API
     9,2025-12-31,Reef,,,,,,,unclear_basis,nitrate 10 ppm,
-    10,2025-12-31,Reef,ammonia,exact,0,,,mg/L,,ammonia 0 ppm,
+    10,2025-12-31,Reef,,,,,,,unknown_kit,ammonia 0 ppm,
     """
-  reports: List<Str> = ["9: unclear nitrate basis (write"]
+  reports: List<Str> = ["9: unclear nitrate basis (write", "10: no kit covers this zero"]
   with_tool(() => expect_by_kits(kits, diary, output, reports))
 }
 

@@ -161,6 +161,7 @@ table code(problem: Problem) -> Text {
   :no_factor                       => "no_factor"
   :bad_reading(_) or :bad_value(_) => "bad_reading"
   :bad_for_kit(:unknown_kit)       => "unknown_kit"
+  :bad_for_kit(:uncovered_zero)    => "unknown_kit"
   :bad_for_kit(:no_limit)          => "bad_reading"
   :bad_for_kit(:other_basis)       => "unclear_basis"
   :bad_for_kit(:wrong_unit)        => "wrong_unit"
@@ -170,19 +171,20 @@ table code(problem: Problem) -> Text {
 }
 
 pub table explain(problem: Problem) -> Str {
-  :unclear_basis              => "unclear nitrate basis (write NO3 for the whole ion, or NO3-N for nitrogen)"
-  :no_factor                  => "the table has no factor for this label and unit"
-  :bad_reading(:no_label)     => "expected a label before the value"
-  :bad_reading(:no_value)     => "expected a value such as 5, <5, >5 or 5-10 after the label"
-  :bad_reading(:extra_words)  => "expected only a unit after the value (a comment begins with #)"
-  :bad_value(:bad_number)     => "expected a number like 0.25, up to 9 billion, with at most 9 decimals"
-  :bad_value(:below_zero)     => "a detection limit has to be above 0"
-  :bad_value(:backward_range) => "a range has to go from a lower number to a higher one"
-  :bad_for_kit(:unknown_kit)  => "no kit of this name has a row for this test"
-  :bad_for_kit(:no_limit)     => "ND needs a detection limit, and this reading's kit has no lowest"
-  :bad_for_kit(:other_basis)  => "unclear nitrate basis (this reading's kit is on the other one)"
-  :bad_for_kit(:wrong_unit)   => "this unit has another factor than the unit of this reading's kit"
-  :bad_heading                => "expected a date (YYYY-MM-DD) and a tank, or an indented reading"
-  :no_heading                 => "this reading isn't under a valid date and tank"
-  :no_readings                => "this heading has no indented readings under it"
+  :unclear_basis                => "unclear nitrate basis (write NO3 for the whole ion, or NO3-N for nitrogen)"
+  :no_factor                    => "the table has no factor for this label and unit"
+  :bad_reading(:no_label)       => "expected a label before the value"
+  :bad_reading(:no_value)       => "expected a value such as 5, <5, >5 or 5-10 after the label"
+  :bad_reading(:extra_words)    => "expected only a unit after the value (a comment begins with #)"
+  :bad_value(:bad_number)       => "expected a number like 0.25, up to 9 billion, with at most 9 decimals"
+  :bad_value(:below_zero)       => "a detection limit has to be above 0"
+  :bad_value(:backward_range)   => "a range has to go from a lower number to a higher one"
+  :bad_for_kit(:unknown_kit)    => "no kit of this name has a row for this test"
+  :bad_for_kit(:uncovered_zero) => "no kit covers this zero, though the kits give its test a detection limit"
+  :bad_for_kit(:no_limit)       => "ND needs a detection limit, and this reading's kit has no lowest"
+  :bad_for_kit(:other_basis)    => "unclear nitrate basis (this reading's kit is on the other one)"
+  :bad_for_kit(:wrong_unit)     => "this unit has another factor than the unit of this reading's kit"
+  :bad_heading                  => "expected a date (YYYY-MM-DD) and a tank, or an indented reading"
+  :no_heading                   => "this reading isn't under a valid date and tank"
+  :no_readings                  => "this heading has no indented readings under it"
 }
