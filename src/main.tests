@@ -784,3 +784,25 @@ test "a zero that no kit covers is reported, if its test has a limit" with scena
   ]
   with_tool(() => expect_by_kits(kits, diary, output, reports, trace_factors))
 }
+
+test "ditto marks don't hide a kit" with scenarios {
+  lines = [
+    "kit,label,unit,lowest,tank,since,note",
+    `API,ammonia,ppm,0.25,,2026-01-01,"from the shop, the ""blue"" box"`,
+    `API,NO3,ppm,5,,2026-01-01,"`,
+    `Hach,NO3-N,mg/L,0.5,,2027-01-01,"`,
+  ]
+  with_tool(() => {
+    ran = run_by_kits("{lines.join("\n")}\n", "2027-01-03 Reef\n  nitrate 10\n", trace_factors)
+    expect is_refusal(ran, "k.csv:3: a cell runs over more than one line")
+  })
+}
+
+test "ditto marks don't hide a factor" with scenarios {
+  lines = ["label,unit,multiply_by,to_label,to_unit,note", `pH,,1,pH,,"`, `KH,dKH,1,KH,dKH,"`]
+  with_tool(() => {
+    write_file("f.csv", lines.join("\n"))
+    ran = run_command("-f f.csv diary.txt")
+    expect is_refusal(ran, "f.csv:2: a cell runs over more than one line")
+  })
+}
