@@ -72,6 +72,8 @@ reading that needs no change needs a row, with a factor of 1. One row covers all
 nitrate basis. Any other test is yours to name, with a row for each spelling, such as `KH as CaCO3`.
 
 The whole table is refused if:
+- a cell runs over more than one line, even a note, since a `"` for "ditto" could hide the rows below
+  it. The message gives the line where its row begins. Quotes within one line work as in any CSV file.
 - a row has more or fewer cells than the header, or its `to_label` is a number. Both can come of a
   comma in a factor. A row with no note still needs the comma before it.
 - two rows have the same label and unit, or give one test different `to_label`s or `to_unit`s. The
@@ -134,6 +136,7 @@ the detection limit, in the row's unit. A row with a `since` is dated. Names, la
 match whatever their case, and runs of spaces count as one.
 
 The whole file is refused if:
+- a cell runs over more than one line.
 - a kit's name isn't one word, or has `[`, `]` or `#` in it.
 - the table of factors has no row for a row's label and unit.
 - `lowest` is neither blank nor a number above 0, `since` is neither blank nor a real date, or an

@@ -23,6 +23,7 @@
 14. Rounding never turns a number above zero into zero, lowers a `high` or raises a `low`.
 15. If the kits give a test a detection limit, a zero for it is exact only by a kit that has none.
     Here a test is all that comes out under one `to_label`.
+16. No row of the kits or the table is lost without a word.
 
 ## Other rules
 FORMAT.md gives the rules for the diary, the table, the kits and the output. Beyond those:

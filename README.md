@@ -131,6 +131,7 @@ The last three hold because every table is checked as it's read, and refused if 
   has no readings. Also, that other comments and unreadable lines don't end an entry.
 - That every well-formed reading is parsed, and that a sound table is accepted with all of its rows.
 - That a sound file of kits is accepted with all of its rows, and that each unsound one is refused.
+- That no row of either file is lost: a cell that runs over more than one line is refused.
 - Refusing a bad `--decimals`, and that a good one leaves standard error as it was.
 - Refusing a row between Fahrenheit and Celsius.
 - That the ranges for unknown units are the right ones, beyond the threefold rule above.

@@ -31,10 +31,19 @@ pub fn for_each_row(text: Str, columns: [Text], handle: fn(Int, [Text]) fails Sh
   }
 }
 
+// A row has to end on the line where it begins. Otherwise a stray quote, such as a ditto mark,
+// could take the rows below it into one cell.
 fn next_row(edit reader: csv.Reader) -> List<Text>? {
   has_row = reader.next() catch e {
+    if e.line > reader.line { fail runs_over(reader.line) }
     fail SheetError { line: e.line, message: "{e.kind.message()}" }
   }
 
-  if has_row { reader.row.map(cell => Text(unicode.trim(cell))) } else { none }
+  if not has_row { return none }
+  if reader.row.any(cell => cell.has('\n')) { fail runs_over(reader.line) }
+  reader.row.map(cell => Text(unicode.trim(cell)))
+}
+
+fn runs_over(line: Int) -> SheetError {
+  SheetError { line, message: "a cell runs over more than one line: close its quote on this line" }
 }

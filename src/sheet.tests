@@ -46,3 +46,15 @@ fn line_refused(text: Str) -> Int? {
   _ = lines_passed_on(text) catch e { return e.line }
   none
 }
+
+test "a cell is said to run over only if it does" {
+  expect lines_passed_on("name,note\na,\n\nb,\"\nc,\nd,\"x, y\"") fails SheetError {
+    line: 4,
+    message: "a cell runs over more than one line: close its quote on this line",
+  }
+
+  expect lines_passed_on("name,note\na,\n\nb,12\"\nc,") fails SheetError {
+    line: 4,
+    message: "an unquoted cell contains a quote",
+  }
+}
