@@ -806,3 +806,31 @@ test "ditto marks don't hide a factor" with scenarios {
     expect is_refusal(ran, "f.csv:2: a cell runs over more than one line")
   })
 }
+
+test "nitrogen in Nmg/L isn't converted as the ion" with scenarios {
+  factors = """
+    label,unit,multiply_by,to_label,to_unit
+    NO3,ppm,1,NO3,mg/L
+    NO3-N,Nmg/L,4.427,NO3,mg/L
+    """
+  diary = """
+    2027-01-03 Reef
+      NO3 10 Nmg/L
+      nitrate 10 Nmg/L
+    2025-12-31 Reef
+      NO3-N 10 Nmg/L
+      NO3 10 ng/L
+    """
+  output = """
+    2,2027-01-03,Reef,,,,,,,unclear_basis,NO3 10 Nmg/L,
+    3,2027-01-03,Reef,,,,,,,unclear_basis,nitrate 10 Nmg/L,
+    5,2025-12-31,Reef,NO3,exact,44.27,,,mg/L,,NO3-N 10 Nmg/L,
+    6,2025-12-31,Reef,,,,,,,no_factor,NO3 10 ng/L,
+    """
+  kits = "{kit_columns}\nAPI,NO3,ppm,5,,2026-01-01\n"
+  reports: List<Str> = ["2: unclear", "3: unclear", "6: the table has no factor"]
+  with_tool(() => {
+    expect_by_kits(kits, diary, output, reports, factors)
+    expect is_refusal(run_by_kits(kits, diary, "{factors}\nNO3,nmg/l,1,NO3,mg/L"), "f.csv:4: ")
+  })
+}
