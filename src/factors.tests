@@ -110,14 +110,17 @@ test "between known units the true factor is accepted, and not one that's off by
 }
 
 // The ways that a unit can name a basis, where @ is the basis.
-table Marking    | before_slash: Str | at_end: Str {
-  hyphen         | "-@"              | ""
-  joined         | "@"               | ""
-  bracketed      | "(@)"             | ""
-  hyphen_last    | ""                | "-@"
-  joined_last    | ""                | "@"
-  bracketed_last | ""                | "(@)"
-  worded_last    | ""                | "_as_@"
+table Marking     | at_start: Str | before_slash: Str | at_end: Str {
+  hyphen_first    | "@-"          | ""                | ""
+  joined_first    | "@"           | ""                | ""
+  bracketed_first | "(@)"         | ""                | ""
+  hyphen          | ""            | "-@"              | ""
+  joined          | ""            | "@"               | ""
+  bracketed       | ""            | "(@)"             | ""
+  hyphen_last     | ""            | ""                | "-@"
+  joined_last     | ""            | ""                | "@"
+  bracketed_last  | ""            | ""                | "(@)"
+  worded_last     | ""            | ""                | "_as_@"
 }
 
 table Mark          | spelled: Str       | label: Str {
@@ -132,12 +135,15 @@ table Mark          | spelled: Str       | label: Str {
 fn marked(unit: Unit, marking: Marking, mark: Mark) -> Text {
   (amount, per) = unit.spelled.cut('/')
   slash = per.map(volume => "/{volume}") else ""
-  "{amount}{marking.before_slash}{slash}{marking.at_end}".replace("@", mark.spelled)
+  pattern = "{marking.at_start}{amount}{marking.before_slash}{slash}{marking.at_end}"
+  pattern.replace("@", mark.spelled)
 }
 
 test "a unit that names a basis is held to it, on either side of a row" {
   (unit, mark) = (each(Unit.all), each(Mark.all))
-  spelled = marked(unit, each(Marking.all), mark)
+  spelled = marked(unit, each(Marking.all), mark).replace("µ", each("µ", "u"))
+  if spelled is "Ng/L" | "Nmol/L" { return }  // Case doesn't matter, so these are nano.
+
   for label in ["NO3", "NO3-N"] {
     for other in ["NO3", "NO3-N"] {
       exact = moles_in_one(mark.label, unit) / moles_in_one(other, :ppm)
