@@ -56,8 +56,9 @@ basis, so `NO3 5 ppm # as N` is the whole ion.
 
 A unit may repeat its label's basis, as in `NO3-N 5 mg-N/L`. If it names the other, as in
 `NO3 5 mg-N/L`, the reading is unclear. A unit names nitrogen if it has `nitrogen` in it, or an `N`
-with no vowel beside it that isn't the nano of `ng`, `nmol` or `nM`. Otherwise it names the ion if it
-has `NO3` or `nitrate` in it.
+with no vowel beside it that isn't the nano of `ng`, `nmol` or `nM` at the unit's start. The `u` of
+`ug`, `umol`, `ueq` or `uM` isn't a vowel here, so `Nmg/L` and `Nug/L` both name nitrogen. Otherwise a
+unit names the ion if it has `NO3` or `nitrate` in it.
 
 # The table of factors
 The table is a CSV file with these five columns first. Any more, such as a note, are ignored.

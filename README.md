@@ -54,6 +54,8 @@ last decimal is left unrounded, so `0.25` stays 0.25.
   under the same `to_label`. But any other number under that limit, such as `NO3-N 0.2 mg/L` where the
   limit is 0.5, comes out as exact with no report, and only its blank `kit` column tells. So does a zero
   under another `to_label`, as when your table keeps `nitrite` apart from `NO2`.
+- Case doesn't matter in a unit, so the `N` of `Ng/L`, `Ngpg` or `Nmol/L` is taken for nano, and not for
+  nitrogen. Write `N-g/L` or `g-N/L`.
 - Temperatures aren't converted between scales, so keep them in one. A table with a row from
   Fahrenheit to Celsius, or the reverse, is refused. Only these spellings are caught, in any case: `F`,
   `°F`, `degF` and `Fahrenheit`, and `C`, `°C`, `degC` and `Celsius`. Any other gives wrong numbers.
@@ -126,7 +128,7 @@ The last three hold because every table is checked as it's read, and refused if 
 - Reading the options and the files, splitting them into lines, cells and words, and evening out the
   case and spacing of a label, a unit, a kit's name or a tank's.
 - Finding a basis in a unit such as `mg-N/L`, and taking it out. The rules on nitrate factors are
-  proved of the unit that's left. The `N` in `Nmg/L` is missed: see [REVIEWS.md](REVIEWS.md).
+  proved of the unit that's left.
 - Telling a heading from a reading by its indent, reading its date and tank, and reporting one that
   has no readings. Also, that other comments and unreadable lines don't end an entry.
 - That every well-formed reading is parsed, and that a sound table is accepted with all of its rows.

@@ -15,14 +15,30 @@ pub fn split(unit: Str) -> (Text, Basis?) {
   if symbols.contains("no3") { (without_joins(rest), :ion) } else { (unit, none) }
 }
 
-// An n beside a vowel is part of a word, such as "grains", and the one in "ng" or "nmol" is nano.
+// An n beside a vowel is part of a word, such as "grains".
 fn is_nitrogen_at(unit: Str, at: Int) -> Bool {
-  is_nano = at == 0 and unit.get(1) is some('g' | 'm')
   unit[at] == 'n'
-    and not is_nano
+    and not (at == 0 and starts_with_nano(unit))
     and not is_vowel(unit.get(at - 1))
-    and not is_vowel(unit.get(at + 1))
+    and (not is_vowel(unit.get(at + 1)) or starts_with_micro(unit[at + 1..]))
 }
+
+// The m is molar in "nm", and in "nmn" for nM of nitrogen. But in "nmg" it's milli.
+fn starts_with_nano(unit: Str) -> Bool {
+  unit.starts_with("ng") or unit.starts_with("nmol") or first_word(unit) is "nm" | "nmn"
+}
+
+// This u stands for µ, and so isn't a vowel.
+fn starts_with_micro(unit: Str) -> Bool {
+  unit.starts_with("ug")
+    or unit.starts_with("umol")
+    or unit.starts_with("ueq")
+    or first_word(unit) == "um"
+}
+
+const letters = ascii_set_where(byte => byte is 'a'..='z')
+
+fn first_word(unit: Str) -> Str { unit[..unit.bytes.skip(0, letters)] }
 
 fn is_vowel(letter: u8?) -> Bool { letter is some('a' | 'e' | 'i' | 'o' | 'u') }
 

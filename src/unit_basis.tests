@@ -7,10 +7,30 @@ test "a basis is taken out of its unit" {
 test "nano isn't nitrogen" {
   expect split("ng-n/l") == ("ng/l", :nitrogen)
   expect split("ng-no3/l") == ("ng/l", :ion)
+  expect split(each("nm-n", "nmn", "nm(n)", "n-nm")) == ("nm", :nitrogen)
+  expect split("nmno3") == ("nm", :ion)
+  expect split("nmoln/l") == ("nmol/l", :nitrogen)
+}
+
+test "an n before milli or micro is nitrogen" {
+  unit = each("mg/l", "mg/dm3", "mmol/l", "mm", "meq/l", "μg/l", "ug/l", "umol/l", "um")
+  expect split("n{unit}") == (unit, :nitrogen)
 }
 
 test "any other unit is left as it is" {
-  unit = each("", "ng/l", "nmol/l", "nm", "grains/gallon", "parts-per-million", "units", "tropfen")
+  unit = each(
+    "",
+    "ng/l",
+    "nmol/l",
+    "nm",
+    "grains/gallon",
+    "parts-per-million",
+    "units",
+    "tropfen",
+    "nm/l",
+    "nmoles/l",
+    "number",
+  )
   expect split(unit) == (unit, none)
 }
 
