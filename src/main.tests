@@ -834,3 +834,45 @@ test "nitrogen in Nmg/L isn't converted as the ion" with scenarios {
     expect is_refusal(run_by_kits(kits, diary, "{factors}\nNO3,nmg/l,1,NO3,mg/L"), "f.csv:4: ")
   })
 }
+
+test "a wrong factor isn't let through by the signs around a unit's basis" with scenarios {
+  (rows, reading) = each(
+    ("NO3,mg/L,1,NO3,mg/L\nNO3,mgNO₃⁻/L,4.427,NO3,mg/L", "NO3 10 mgNO₃⁻/L"),
+    ("NO3-N,mgL-1,1,NO3-N,mg/L\nNO3-N,mgNL-1,4.427,NO3-N,mg/L", "NO3-N 10 mgNL-1"),
+  )
+  with_tool(() => {
+    expect is_refusal(run_by_table(rows, "2027-01-03 Reef\n  {reading}\n"), "f.csv:3: ")
+  })
+}
+
+test "a sound factor isn't refused for the signs around a unit's basis" with scenarios {
+  rows = """
+    NO3,mgL-1,1,NO3,mg/L
+    NO3-N,mgNL-1,4.427,NO3,mg/L
+    NO3-N,mg[N]/L,4.427,NO3,mg/L
+    NO3-N,mg–N/L,4.427,NO3,mg/L
+    NO3-N,mgNO₃⁻-N/L,4.427,NO3,mg/L
+    NO3-N,mg/L-as-N,4.427,NO3,mg/L
+    NO3,mg/L[NO3],1,NO3,mg/L
+    """
+  diary = """
+    2027-01-03 Reef
+      NO3-N 10 mgNL-1
+      NO3-N 10 mg[N]/L
+      NO3-N <0.5 mg–N/L
+      NO3-N 1-2 mgNO₃⁻-N/L
+      NO3-N 10 mg/L-as-N
+      NO3 10 mg/L[NO3]
+    """
+  output = """
+    2,2027-01-03,Reef,NO3,exact,44.27,,,mg/L,,NO3-N 10 mgNL-1
+    3,2027-01-03,Reef,NO3,exact,44.27,,,mg/L,,NO3-N 10 mg[N]/L
+    4,2027-01-03,Reef,NO3,below,,,2.2135,mg/L,,NO3-N <0.5 mg–N/L
+    5,2027-01-03,Reef,NO3,range,,4.427,8.854,mg/L,,NO3-N 1-2 mgNO₃⁻-N/L
+    6,2027-01-03,Reef,NO3,exact,44.27,,,mg/L,,NO3-N 10 mg/L-as-N
+    7,2027-01-03,Reef,NO3,exact,10,,,mg/L,,NO3 10 mg/L[NO3]
+    """
+  with_tool(() => {
+    expect run_by_table(rows, diary) == CommandResult { stdout: "{header}{output}\n" }
+  })
+}
