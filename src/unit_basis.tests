@@ -1,3 +1,5 @@
+import ./quantity { Quantity }
+
 test "a basis is taken out of its unit" {
   expect split(each("mg-n/l", "mgn/l", "n-mg/l", "mg/l-as-n", "mgno3n/l")) == ("mg/l", :nitrogen)
   expect split(each("mg-no3/l", "no3-mg/l", "mg/l(nitrate)")) == ("mg/l", :ion)
@@ -46,4 +48,56 @@ test "a unit with no n in it names no basis" (text: Text) {
   unit = text.replace("n", "")
   expect split(unit) == (unit, none)
   expect split("{unit}-n-{unit}").1 == :nitrogen
+}
+
+// A unit, cut where a basis could be written. Some have signs of their own.
+table Place          | before: Str         | after: Str {
+  first              | ""                  | "mg/L"
+  middle             | "mg"                | "/L"
+  last               | "mg/L"              | ""
+  before_power       | "mg"                | "L-1"
+  after_power        | "mgL-1"             | ""
+  before_superscript | "mg"                | "L⁻¹"
+  before_meters      | "mg"                | "m–3"
+  before_words       | ""                  | "parts-per-million"
+  after_words        | "grains_per_gallon" | ""
+  before_round       | "µmol"              | "/(kg-sw)"
+  before_square      | "mg"                | "/[dm3]"
+}
+
+table Sign           | text: Str {
+  open_round         | "("
+  close_round        | ")"
+  open_square        | "["
+  close_square       | "]"
+  hyphen             | "-"
+  typeset_hyphen     | "\u{2010}"
+  unbreakable_hyphen | "\u{2011}"
+  en_dash            | "–"
+  underscore         | "_"
+  charge             | "⁻"
+}
+
+table Mark          | text: Str             | basis: Basis {
+  symbol            | "N"                   | :nitrogen
+  element           | "Nitrogen"            | :nitrogen
+  formula_n         | "NO3N"                | :nitrogen
+  charged_n         | "NO₃⁻-N"              | :nitrogen
+  nitrogen_in_words | "nitrate–as–nitrogen" | :nitrogen
+  formula           | "NO3"                 | :ion
+  ion_in_words      | "nitrate"             | :ion
+}
+
+test "a basis takes the signs that touch it, and leaves the rest" (
+  left: List<Sign>,
+  right: List<Sign>,
+) {
+  (opening, closing) = (left.map(sign => sign.text).join(""), right.map(sign => sign.text).join(""))
+  for place in Place.all {
+    for mark in Mark.all {
+      marked = Quantity("NO3", "{place.before}{opening}{mark.text}{closing}{place.after}")
+      plain = Quantity("NO3", "{place.before}{place.after}")
+      expect split(marked.unit) == (plain.unit, mark.basis)
+    }
+  }
 }
