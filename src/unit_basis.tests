@@ -101,3 +101,22 @@ test "a basis takes the signs that touch it, and leaves the rest" (
     }
   }
 }
+
+// Half a pair of brackets would leave a unit that nothing can be compared with.
+test "a pair of brackets goes together" {
+  expect split(each("n(gpg)", "no3-n(gpg)", "(gpg)-n", "(gpg-n)")) == ("gpg", :nitrogen)
+  expect split(each("(gr-no3)/gal", "gr(no3/gal)", "(gr/gal)-as-no3")) == ("gr/gal", :ion)
+}
+
+test "an as goes with its basis, on either side" {
+  unit = each("gpg-as-n", "gpg(as_n)", "gpg-asn", "asn-gpg", "no3-n-as-gpg", "no3-gpg-as-n")
+  expect split(unit) == ("gpg", :nitrogen)
+  expect split("gas-n") == ("gas", :nitrogen)
+}
+
+test "a known unit with a basis is found among any hyphens, underscores and round brackets" {
+  (first, second, third) = (each("", "(", "_", "-"), each("", ")", "_"), each("", ")", "_", "-as"))
+  (mark, basis) = each(("n", Basis.nitrogen), ("no3", Basis.ion))
+  expect split("{first}mg{mark}/l{third}") == ("mg/l", basis)
+  expect split("{mark}-mg{second}/{first}l{third}") == ("mg/l", basis)
+}
