@@ -103,8 +103,16 @@ mg/L, it's 0.004 to 0.005. These units are known, and `u` may stand for `µ`:
 | A thousandth | ppm, mg/L, mg/kg | mmol/L, mM, meq/L |
 | One | g/L | mol/L |
 
-A unit that names a basis needs its own row, but is checked without the basis, so `mg-N/L`, `mgN/L`
-and `mg/L(N)` are checked as `mg/L`.
+A unit that names a basis needs its own row, but is checked without the basis, and without the round or
+square brackets, hyphens, en dashes, underscores, charge sign and `as` that touch it. A bracket that
+goes takes its partner along. The rest of the unit stays, unless it's a known unit but for hyphens,
+underscores, round brackets and `as`.
+
+| Unit | Checked as |
+|-|-|
+| `mg-N/L`, `mg[N]/L`, `mgNO₃⁻/L`, `mg/L-as-N`, `N(mg/L)`, `(mg-N/L)` | `mg/L` |
+| `mgNL-1` | `mgL-1` |
+| `(gr-N/gal)` | `(gr/gal)` |
 
 Any other unit, or none, is taken for a weight unless it's `nM` or has `mol` in it. Its size is
 unknown, so it can only be compared with itself. Where that leaves a row unchecked, it's compared with

@@ -1,5 +1,9 @@
 # Notes
 
+## Open question
+Should brackets around a whole unknown unit be ignored? For now they stay, as the rest of a unit does,
+so `(gr-N/gal)` needs a companion in `(gr/gal)`, and one in `gr/gal` won't do.
+
 ## Rules that must always hold
 1. Nitrate and nitrate-as-nitrogen are never confused: a reading is converted only by the factor for
    its own label and unit, with its kit giving any basis or unit that it leaves out, and a table is
@@ -39,6 +43,7 @@ FORMAT.md gives the rules for the diary, the table, the kits and the output. Bey
   still neodymium. Of two `ND`s, the last is the value.
 - If a named kit's rows for a test spell its name in several ways, the output has the first.
 - The single characters `℉` and `℃` are the same units as `°F` and `°C`.
+- A unit that names its basis twice, as `mgN/L-as-N` does, is checked without either.
 - A missing companion is reported only once the table has no other fault.
 - The N of `--decimals` may have a sign or leading zeros, as in `+2` or `02`, but no point.
 - The files are held in memory, and have no size limit.

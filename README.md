@@ -56,6 +56,10 @@ last decimal is left unrounded, so `0.25` stays 0.25.
   under another `to_label`, as when your table keeps `nitrite` apart from `NO2`.
 - Case doesn't matter in a unit, so the `N` of `Ng/L`, `Ngpg` or `Nmol/L` is taken for nano, and not for
   nitrogen. Write `N-g/L` or `g-N/L`.
+- Only round and square brackets, hyphens, en dashes, underscores and a charge sign go with a unit's
+  basis. Any other sign stays, so `mg.N/L` is checked as the unknown unit `mg./L`. A row in it that
+  changes the basis then needs a companion, and one that keeps the basis may be trusted with a wrong
+  factor. Write `mg-N/L`.
 - Temperatures aren't converted between scales, so keep them in one. A table with a row from
   Fahrenheit to Celsius, or the reverse, is refused. Only these spellings are caught, in any case: `F`,
   `°F`, `degF` and `Fahrenheit`, and `C`, `°C`, `degC` and `Celsius`. Any other gives wrong numbers.

@@ -32,6 +32,8 @@ table prefix_of(unit: Str) -> Prefix? {
   else                      => none
 }
 
+pub fn is_known(unit: Str) -> Bool { prefix_of(unit) is not none }
+
 table millionths_between(from: Prefix, to: Prefix) -> Int {
   :micro | :whole => 1
   :micro | :milli => 1000

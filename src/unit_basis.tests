@@ -3,7 +3,18 @@ import ./quantity { Quantity }
 test "a basis is taken out of its unit" {
   expect split(each("mg-n/l", "mgn/l", "n-mg/l", "mg/l-as-n", "mgno3n/l")) == ("mg/l", :nitrogen)
   expect split(each("mg-no3/l", "no3-mg/l", "mg/l(nitrate)")) == ("mg/l", :ion)
-  expect split("mgnl-1").1 == :nitrogen
+  expect split("mgnl-1") == ("mgl-1", :nitrogen)
+}
+
+test "a basis that's named twice is taken out twice" {
+  expect split(each("mgn/l-as-n", "mg-n/l(no3-n)", "no3-n-mgn/l")) == ("mg/l", :nitrogen)
+  expect split("no3-mgno3/l") == ("mg/l", :ion)
+}
+
+test "any other sign stays in the unit" {
+  expect split("mg.n/l") == ("mg./l", :nitrogen)
+  expect split("mg/l\{no3}") == ("mg/l\{}", :ion)
+  expect split("[mg-n/l]") == ("[mg/l]", :nitrogen)
 }
 
 test "nano isn't nitrogen" {
@@ -106,6 +117,10 @@ test "a basis takes the signs that touch it, and leaves the rest" (
 test "a pair of brackets goes together" {
   expect split(each("n(gpg)", "no3-n(gpg)", "(gpg)-n", "(gpg-n)")) == ("gpg", :nitrogen)
   expect split(each("(gr-no3)/gal", "gr(no3/gal)", "(gr/gal)-as-no3")) == ("gr/gal", :ion)
+}
+
+test "a square bracket takes its partner too" {
+  expect split(each("no3-n[mg/l]", "[mgn]/l", "[mg/l]-n")) == ("mg/l", :nitrogen)
 }
 
 test "an as goes with its basis, on either side" {
