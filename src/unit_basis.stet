@@ -1,6 +1,5 @@
 // Finds the basis that a nitrate unit may name, as mg-N/L and ppm(NO3) do. That's only ever a
 // reason to refuse a reading or a factor, and never chooses a row. Units are normalized here.
-import unicode
 import ./nitrate_units
 import ./quantity { Basis }
 
@@ -76,38 +75,34 @@ fn without_basis(marked: Str) -> Text {
     if not is_dropped[at] { kept.push(part) }
   }
 
-  // A known unit has no signs of its own, so those of "(mg-n/l)" mustn't keep it from being
-  // checked.
+  // A known unit has no signs of its own, so "(mg-n/l)" is still checked as one.
   plain = kept.filter(part => part is not "-" | "_" | "(" | ")" | "as").join("")
   if nitrate_units.is_known(plain) { plain } else { kept.join("") }
 }
 
 // Once normalized, an unbreakable hyphen is U+2010, and the charge of NO₃⁻ is U+2212.
-fn is_sign(text: Str) -> Bool {
-  text is "(" | ")" | "[" | "]" | "-" | "\u{2010}" | "–" | "_" | "\u{2212}"
-}
+const signs: List<Text> = ["(", ")", "[", "]", "-", "\u{2010}", "–", "_", "\u{2212}"]
 
-fn is_join(part: Str) -> Bool { is_sign(part) or part == "as" }
+fn is_join(part: Str) -> Bool { signs.has(part) or part == "as" }
 
 // Each sign or mark is a part, and so is each run of text between them.
-fn parts_of(marked: Str) -> List<Str> {
-  var parts = List<Str>(), start = 0
-  for (at, char) in unicode.char_indices(marked) {
-    end = at + char.utf8_size()
-    if char == '\n' or is_sign(marked[at..end]) {
-      if start < at { parts.push(marked[start..at]) }
-      parts.push(marked[at..end])
-      start = end
-    }
+fn parts_of(marked: Str) -> List<Text> {
+  var cut = marked.replace("\n", "\t\n\t")
+  for sign in signs {
+    if cut.contains(sign) { cut = cut.replace(sign, "\t{sign}\t") }
   }
 
-  if start < marked.size { parts.push(marked[start..]) }
-  parts
+  cut.split('\t').filter(part => not part.is_empty()).map(part => Text(part))
 }
 
-fn bracket_pairs(parts: [Str], opening: Str, closing: Str) -> List<(Int, Int)> {
+fn bracket_pairs(parts: [Text], opening: Str, closing: Str) -> List<(Int, Int)> {
+  claim every pair in result { 0 <= pair.0 <= pair.1 < parts.size }
+
   var pairs = List<(Int, Int)>(), unclosed = List<Int>()
   for at, part in parts {
+    invariant every open in unclosed { 0 <= open < at }
+    invariant every pair in pairs { 0 <= pair.0 <= pair.1 < parts.size }
+
     if part == opening { unclosed.push(at) }
     if part == closing and unclosed.pop() is some(open) { pairs.push((open, at)) }
   }
