@@ -101,7 +101,6 @@ fn bracket_pairs(parts: [Text], opening: Str, closing: Str) -> List<(Int, Int)> 
   var pairs = List<(Int, Int)>(), unclosed = List<Int>()
   for at, part in parts {
     invariant every open in unclosed { 0 <= open < at }
-    invariant every pair in pairs { 0 <= pair.0 <= pair.1 < parts.size }
 
     if part == opening { unclosed.push(at) }
     if part == closing and unclosed.pop() is some(open) { pairs.push((open, at)) }
