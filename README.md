@@ -60,6 +60,7 @@ last decimal is left unrounded, so `0.25` stays 0.25.
   basis. Any other sign stays, so `mg.N/L` is checked as the unknown unit `mg./L`. A row in it that
   changes the basis then needs a companion, and one that keeps the basis may be trusted with a wrong
   factor. Write `mg-N/L`.
+- If `--kits` or `--factors` is given twice, only the last file is read.
 - Temperatures aren't converted between scales, so keep them in one. A table with a row from
   Fahrenheit to Celsius, or the reverse, is refused. Only these spellings are caught, in any case: `F`,
   `°F`, `degF` and `Fahrenheit`, and `C`, `°C`, `degC` and `Celsius`. Any other gives wrong numbers.
