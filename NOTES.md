@@ -1,33 +1,24 @@
 # Notes
 
-## Open question
-Should brackets around a whole unknown unit be ignored? For now they stay, as the rest of a unit does,
-so `(gr-N/gal)` needs a companion in `(gr/gal)`, and one in `gr/gal` won't do.
-
 ## Rules that must always hold
-1. Nitrate and nitrate-as-nitrogen are never confused: a reading is converted only by the factor for
-   its own label and unit, with its kit giving any basis or unit that it leaves out, and a table is
-   refused if its factors can be seen to confuse them.
+1. Nitrate and nitrate-as-nitrogen are never confused. A reading is converted only by the factor for
+   its own label and unit, with its kit giving any basis or unit that it leaves out. It's never
+   converted on another basis than its kit's, or by a kit from a later date or another tank unless it
+   names that kit. A table is refused if its factors can be seen to confuse the two kinds, or if it
+   changes the basis by a factor that nothing has checked.
 2. A nitrate reading whose basis is unclear is reported with its line number, and never converted.
-3. A reading below the detection limit stays an upper bound, and never becomes zero.
+3. A reading below the detection limit stays an upper bound, and never becomes zero. No single number
+   under its kit's limit comes out as exact, and the two are compared as they're written, before any
+   rounding. If the kits give a test a limit, a zero for it is exact only by a kit that has none. Here
+   a test is all that comes out under one `to_label`.
 4. A range keeps both of its ends, and never becomes one number.
 5. All converted readings of one test come out in the same unit, and nitrate on the same basis.
-6. No reading is dropped without a word, or filed under another entry's date or tank.
-7. No table is accepted that changes nitrate's basis by a factor that nothing has checked.
-8. No reading is filed under an entry that has been ended by an indented line with a date before its
-   first `#`, or by an unindented comment that begins with a date.
-9. A reading is never converted on another basis than its kit's, or by a kit from a later date or
-   another tank unless it names that kit.
-10. No single number under its kit's detection limit comes out as exact. They're compared as they're
-    written, before any rounding.
-11. Without `--kits`, nothing about kits changes how a diary converts: `ND` is no value, `[shop]`
-    names no kit, and there's no `kit` column.
-12. `--decimals` changes no cell outside `value`, `low` and `high`, and no line's report.
-13. Without `--decimals`, no number is rounded.
-14. Rounding never turns a number above zero into zero, lowers a `high` or raises a `low`.
-15. If the kits give a test a detection limit, a zero for it is exact only by a kit that has none.
-    Here a test is all that comes out under one `to_label`.
-16. No row of the kits or the table is lost without a word.
+6. No reading is dropped without a word, or filed under another entry's date or tank. That includes an
+   entry that has been ended by an indented line with a date before its first `#`, or by an unindented
+   comment that begins with a date.
+7. Rounding never turns a number above zero into zero, lowers a `high` or raises a `low`. It changes no
+   cell outside `value`, `low` and `high`, and no line's report.
+8. No row of the kits or the table is lost without a word.
 
 ## Other rules
 FORMAT.md gives the rules for the diary, the table, the kits and the output. Beyond those:
