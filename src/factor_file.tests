@@ -1,7 +1,8 @@
 const sample: Str = embed "../example/factors.csv"
 const header = "label,unit,multiply_by,to_label,to_unit\n"
 
-fn refusal(text: Str) -> Text {
+// Returns "accepted", or the line and the message that the table is refused with.
+fn verdict_on_table(text: Str) -> Text {
   _ = parse(text) catch e { return "{e.line}: {e.message}" }
   "accepted"
 }
@@ -22,46 +23,51 @@ test "a table may come from a spreadsheet" {
 }
 
 test "the header is required" {
-  expect refusal(each("", "pH,,1,pH,\n", "to_label,to_unit,multiply_by,label,unit\n"))
+  expect verdict_on_table(each("", "pH,,1,pH,\n", "to_label,to_unit,multiply_by,label,unit\n"))
     == "1: the header has to begin with label,unit,multiply_by,to_label,to_unit"
 }
 
 test "a factor has to be a number above zero" {
   factor = each("0", "-1", "", "one", "0.0000000001", "\"4,4\"")
-  expect refusal("{header}KH,ppm,{factor},KH,dKH").starts_with("2: multiply_by has to be above 0")
+  expect verdict_on_table("{header}KH,ppm,{factor},KH,dKH")
+    .starts_with("2: multiply_by has to be above 0")
 }
 
 test "a factor is written as a number in the diary is" {
   factor = each("1e3", "1E-3", "+1", "9000000001", "1.0000000000")
-  expect refusal("{header}KH,ppm,{factor},KH,dKH").starts_with("2: multiply_by has to be above 0")
-  expect refusal("{header}KH,ppm,{each("9000000000", "0.000000001", ".5")},KH,dKH") == "accepted"
+  expect verdict_on_table("{header}KH,ppm,{factor},KH,dKH")
+    .starts_with("2: multiply_by has to be above 0")
+  expect verdict_on_table("{header}KH,ppm,{each("9000000000", "0.000000001", ".5")},KH,dKH")
+    == "accepted"
 }
 
 test "a bad row is refused with its line" {
-  expect refusal("{header}pH,,1,pH,\n\nNO3-N,ppm,1,NO3,ppm")
+  expect verdict_on_table("{header}pH,,1,pH,\n\nNO3-N,ppm,1,NO3,ppm")
     == "4: this factor would confuse NO3 with NO3-N: expected one from 4 to 5"
-  expect refusal("{header}NO3,mg/L as N,1,NO3,mg/L").starts_with("2: a unit is one word")
-  expect refusal("{header}pH,,1,,") == "2: a row needs a label and a to_label"
-  expect refusal("{header}NO3-N,ppm,4,427,NO3,ppm") == "2: a row needs as many cells as the header"
-  expect refusal("{header}pH,,1,pH,\n\"KH").starts_with("3: ")
+  expect verdict_on_table("{header}NO3,mg/L as N,1,NO3,mg/L").starts_with("2: a unit is one word")
+  expect verdict_on_table("{header}pH,,1,,") == "2: a row needs a label and a to_label"
+  expect verdict_on_table("{header}NO3-N,ppm,4,427,NO3,ppm")
+    == "2: a row needs as many cells as the header"
+  expect verdict_on_table("{header}pH,,1,pH,\n\"KH").starts_with("3: ")
 }
 
 test "ppb of nitrogen can't pass for ppb of the ion" {
-  expect refusal("{header}NO3,ppb,0.001,NO3,mg/L\nNO3-N,ppb,0.001,NO3,mg/L")
+  expect verdict_on_table("{header}NO3,ppb,0.001,NO3,mg/L\nNO3-N,ppb,0.001,NO3,mg/L")
     == "3: this factor would confuse NO3 with NO3-N: expected one from 0.004 to 0.005"
-  expect refusal("{header}NO3,gpg,17.1,NO3,mg/L\nNO3-N,gpg,17.1,NO3,mg/L")
+  expect verdict_on_table("{header}NO3,gpg,17.1,NO3,mg/L\nNO3-N,gpg,17.1,NO3,mg/L")
     == "3: beside an earlier row's, this factor would confuse NO3 with NO3-N"
 }
 
 test "each way that rows can go wrong has its own message" {
-  expect refusal("{header}nitrate,ppm,1,NO3,ppm")
+  expect verdict_on_table("{header}nitrate,ppm,1,NO3,ppm")
     == "2: a nitrate label has to give its basis, NO3 or NO3-N, and its unit can't name the other"
-  expect refusal("{header}NO3-N,ppm,1,N,ppm")
+  expect verdict_on_table("{header}NO3-N,ppm,1,N,ppm")
     == "2: nitrate can only be converted to and from nitrate"
-  expect refusal("{header}pH,,2,pH,")
+  expect verdict_on_table("{header}pH,,2,pH,")
     == "2: the factor from a label and unit to themselves has to be 1"
-  expect refusal("{header}pH,,1,pH,\nPH,,1,pH,") == "3: an earlier row has the same label and unit"
-  expect refusal("{header}KH,ppm,1,KH,ppm\nKH,dKH,1,KH,dKH")
+  expect verdict_on_table("{header}pH,,1,pH,\nPH,,1,pH,")
+    == "3: an earlier row has the same label and unit"
+  expect verdict_on_table("{header}KH,ppm,1,KH,ppm\nKH,dKH,1,KH,dKH")
     == "3: an earlier row gives this test another to_label or to_unit"
 }
 
@@ -73,7 +79,7 @@ test "mg-N/L is never taken for a weight of the ion" {
     "NO3,ppm,1,NO3-N,mg-N/L",
     "NO3-N,mg-NO3/L,4.427,NO3,mg/L",
   )
-  expect refusal("{header}{row}").starts_with("2: ")
+  expect verdict_on_table("{header}{row}").starts_with("2: ")
 }
 
 test "a table's lines may end in CR" {
@@ -81,7 +87,7 @@ test "a table's lines may end in CR" {
 }
 
 test "a decimal comma can't fill in for a note that was left out" {
-  expect refusal("{sample}alk,meq/L,2,8,alk,dKH").starts_with("21: to_label is a number")
+  expect verdict_on_table("{sample}alk,meq/L,2,8,alk,dKH").starts_with("21: to_label is a number")
 }
 
 type Digits = Int where 0 <= it <= 999_999_999
@@ -100,9 +106,9 @@ test "a row with no companion is told which to add" {
     ("NO3,ppm,0.0132,Nitrate as N,gpg", "Nitrate as N,ppm,FACTOR,Nitrate as N,gpg", "0.0584"),
   )
   text = "{header}pH,,1,pH,\n\n,,,,\n{row}\nKH,dKH,1,KH,dKH\n"
-  expect refusal(text)
+  expect verdict_on_table(text)
     == "5: nothing checks this factor between NO3 and NO3-N: add the row {companion}, with its true factor"
-  expect refusal(text + companion.replace("FACTOR", factor)) == "accepted"
+  expect verdict_on_table(text + companion.replace("FACTOR", factor)) == "accepted"
 }
 
 // A size is in mg/L or mmol/L. Two units can be compared just if they're of one family.
@@ -122,48 +128,50 @@ table Basis | label: Str | molar_mass: F64 {
   nitrogen  | "NO3-N"    | 14.007
 }
 
-data Kit { basis: Basis, unit: Unit }
+// One side of a row: the label and unit that it converts from, or to.
+data Side { basis: Basis, unit: Unit }
 
-fn Kit.cells(self) -> Text { "{@basis.label},{@unit.spelled}" }
+fn Side.cells(self) -> Text { "{@basis.label},{@unit.spelled}" }
 
-fn Kit.millimoles(self) -> F64 {
+fn Side.millimoles(self) -> F64 {
   if @unit.is_weight { @unit.size / @basis.molar_mass } else { @unit.size }
 }
 
 // Each factor is the true one, but for that of `mistaken`, which is off by `error`.
-fn table_text(kits: [Kit], output: Kit, mistaken: Kit? = none, error: F64 = 1.0) -> Text {
-  rows = kits.map(kit => {
-    factor = kit.millimoles() / output.millimoles() * if kit == mistaken { error } else { 1.0 }
-    "{kit.cells()},{factor.to_fixed(9)},{output.cells()}\n"
+fn table_text(sources: [Side], output: Side, mistaken: Side? = none, error: F64 = 1.0) -> Text {
+  rows = sources.map(side => {
+    factor = side.millimoles() / output.millimoles() * if side == mistaken { error } else { 1.0 }
+    "{side.cells()},{factor.to_fixed(9)},{output.cells()}\n"
   })
 
   header + rows.join("")
 }
 
-fn without_repeats(drawn: [Kit]) -> List<Kit> {
-  var kits = List<Kit>()
-  for kit in drawn { kits.push_unique(kit) }
-  kits
+fn without_repeats(drawn: [Side]) -> List<Side> {
+  var sources = List<Side>()
+  for side in drawn { sources.push_unique(side) }
+  sources
 }
 
-test "a factor that's off by the basis is refused in any table" (drawn: List<Kit>, output: Kit) {
-  kits = without_repeats(drawn)
-  for mistaken in kits.filter(kit => kit.basis != output.basis) {
+test "a factor that's off by the basis is refused in any table" (drawn: List<Side>, output: Side) {
+  sources = without_repeats(drawn)
+  for mistaken in sources.filter(side => side.basis != output.basis) {
     for error in [4.427, 0.2259] {
-      expect parse(table_text(kits, output, mistaken, error)) fails
+      expect parse(table_text(sources, output, mistaken, error)) fails
     }
   }
 }
 
 test "true factors are refused just at the first that can't be checked" (
-  drawn: List<Kit>,
-  output: Kit,
+  drawn: List<Side>,
+  output: Side,
 ) {
-  kits = without_repeats(drawn)
-  families = (kits + [output]).filter(kit => kit.basis == output.basis).map(kit => kit.unit.family)
-  match kits.find_where(kit => not families.has(kit.unit.family)) {
-    none => expect parse(table_text(kits, output)).rows.size == kits.size
-    some(at) => expect refusal(table_text(kits, output)).starts_with("{at + 2}: ")
+  sources = without_repeats(drawn)
+  families =
+    (sources + [output]).filter(side => side.basis == output.basis).map(side => side.unit.family)
+  match sources.find_where(side => not families.has(side.unit.family)) {
+    none => expect parse(table_text(sources, output)).rows.size == sources.size
+    some(at) => expect verdict_on_table(table_text(sources, output)).starts_with("{at + 2}: ")
   }
 }
 
@@ -197,7 +205,7 @@ test "a row is refused just if it goes between temperature scales" (is_upper: [B
     for to in Degrees.all {
       (unit, to_unit) =
         (in_cases(from.spelled, is_upper), in_cases(to.spelled, is_upper.reversed()))
-      answer = refusal("{header}{label},{unit},1,{to_label},{to_unit}")
+      answer = verdict_on_table("{header}{label},{unit},1,{to_label},{to_unit}")
       if from.scale is not none and to.scale is not none and from.scale != to.scale {
         expect answer
           == "2: no factor converts between Fahrenheit and Celsius, since their zeros differ"
@@ -209,5 +217,5 @@ test "a row is refused just if it goes between temperature scales" (is_upper: [B
 }
 
 test "℉ and ℃ are °F and °C" {
-  expect refusal("{header}temp,℃,1.8,temp,℉").contains("Celsius")
+  expect verdict_on_table("{header}temp,℃,1.8,temp,℉").contains("Celsius")
 }

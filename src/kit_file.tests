@@ -5,7 +5,8 @@ const header = "kit,label,unit,lowest,tank,since\n"
 
 fn rows_of(text: Str) -> List<Kit> { parse(text, factor_file.parse(sample_factors)).rows }
 
-fn refusal(rows: Str) -> Text {
+// Returns "accepted", or the line and the message that these rows are refused with.
+fn verdict_on_rows(rows: Str) -> Text {
   _ = rows_of(header + rows) catch e { return "{e.line}: {e.message}" }
   "accepted"
 }
@@ -46,41 +47,43 @@ test "the header is required, and is enough" {
 }
 
 test "a row has the header's cells" {
-  expect refusal(each("API,NO3,ppm,5", "API,NO3,ppm,0,5,,2026-01-01"))
+  expect verdict_on_rows(each("API,NO3,ppm,5", "API,NO3,ppm,0,5,,2026-01-01"))
     == "2: a row needs as many cells as the header"
 }
 
 test "a kit's name is one word that a reading could give" {
   name = each("", "Red Sea", "Red\u{a0}Sea", "[API", "API]", "API#2")
-  expect refusal("{name},NO3,ppm,5,,") == "2: a kit's name is one word, with no [, ] or #"
+  expect verdict_on_rows("{name},NO3,ppm,5,,") == "2: a kit's name is one word, with no [, ] or #"
 }
 
 test "a kit's label and unit need a row in the table" {
   quantity = each("nitrate,ppm", "NO3,ppb", "NO3,", "NO3,mg-N/L", "NO3,ppm as N", "Ca,ppm", ",")
-  expect refusal("API,{quantity},5,,")
+  expect verdict_on_rows("API,{quantity},5,,")
     == "2: the table of factors has no row for this label and unit"
 }
 
 test "lowest is a number above zero" {
   lowest = each("0", "0.0", "-1", "<5", "ND", "5 ppm", "1e3", "\"0,5\"", "0.0000000001")
-  expect refusal("API,NO3,ppm,{lowest},,").starts_with("2: lowest has to be blank, or above 0")
+  expect verdict_on_rows("API,NO3,ppm,{lowest},,")
+    .starts_with("2: lowest has to be blank, or above 0")
 }
 
 test "since is a real date, and a tank needs one" {
   since = each("2027-02-29", "2027-1-1", "1/1/2027", "2027-01-01 on")
-  expect refusal("API,NO3,ppm,5,,{since}").starts_with("2: since has to be blank, or a real date")
-  expect refusal("API,NO3,ppm,5,Reef,") == "2: a row with a tank needs a date in since"
+  expect verdict_on_rows("API,NO3,ppm,5,,{since}")
+    .starts_with("2: since has to be blank, or a real date")
+  expect verdict_on_rows("API,NO3,ppm,5,Reef,") == "2: a row with a tank needs a date in since"
 }
 
-// Gives the answer for two rows that have another test's between them, in both orders.
-fn refusal_of_pair(a: Str, b: Str) -> Text {
+// Gives the verdict on two rows that have another test's between them, in both orders.
+fn verdict_on_pair(a: Str, b: Str) -> Text {
   (first, second) = each((a, b), (b, a))
-  refusal("{first}\nAPI,pH,,,,2027-01-01\n{second}")
+  verdict_on_rows("{first}\nAPI,pH,,,,2027-01-01\n{second}")
 }
 
 test "two kits can't start on one day in one tank" {
   (tank, same_tank) = each(("", ""), ("Étang  nord", "E\u{301}TANG Nord"))
-  expect refusal_of_pair(
+  expect verdict_on_pair(
     "API,NO3,ppm,5,{tank},2027-01-01",
     "{each("API,NO3,ppm,5", "Hach,NO3-N,mg/L,0.5")},{same_tank},2027-01-01",
   ) == "4: an earlier row for this test has the same tank and since"
@@ -88,13 +91,13 @@ test "two kits can't start on one day in one tank" {
 
 test "a kit reads a test in one way" {
   other = each("NO3-N,ppm,5", "NO3,mg/L,5", "NO3,ppm,2.5", "NO3,ppm,")
-  expect refusal_of_pair("API,NO3,ppm,5,,2026-01-01", "api,{other},,{each("", "2027-01-01")}")
+  expect verdict_on_pair("API,NO3,ppm,5,,2026-01-01", "api,{other},,{each("", "2027-01-01")}")
     == "4: an earlier row gives this kit another basis, unit or lowest for this test"
 }
 
 test "a test's dated rows can't have a tank only sometimes" {
   since = each("2026-01-01", "2027-01-01")
-  expect refusal_of_pair("API,NO3,ppm,5,,2026-01-01", "Hach,NO3-N,mg/L,0.5,Reef,{since}")
+  expect verdict_on_pair("API,NO3,ppm,5,,2026-01-01", "Hach,NO3-N,mg/L,0.5,Reef,{since}")
     == "4: either all of a test's dated rows have a tank, or none does"
 }
 
@@ -106,7 +109,7 @@ test "rows that leave no doubt are accepted" {
     "shop,NO3-N,mg/L,,,",
     "API,ammonia,ppm,0.25,,2026-01-01",
   )
-  expect refusal_of_pair("API,NO3,ppm,5,Reef,2026-01-01", other) == "accepted"
-  expect refusal_of_pair("shop,NO3,ppm,,,", each("shop,NO3,ppm,,,", "lab,NO3-N,ppm,,,"))
+  expect verdict_on_pair("API,NO3,ppm,5,Reef,2026-01-01", other) == "accepted"
+  expect verdict_on_pair("shop,NO3,ppm,,,", each("shop,NO3,ppm,,,", "lab,NO3-N,ppm,,,"))
     == "accepted"
 }

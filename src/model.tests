@@ -91,7 +91,8 @@ fn Factors.rows(self) -> List<FactorRow> {
   rows
 }
 
-table Kit           | label: Str         | unit: Str       | source: Source? | problem: Str {
+// The words around a value, with the row that converts them, or else their problem.
+table Wording       | label: Str         | unit: Str       | source: Source? | problem: Str {
   ion               | "NO3"              | "ppm"           | :ion_ppm        | ""
   ion_in_words      | "Nitrate as NO3:"  | "PPM"           | :ion_ppm        | ""
   ion_after         | "nitrate"          | "ppb as NO₃"    | :ion_ppb        | ""
@@ -154,7 +155,7 @@ table Slip       | before_tank: Str         | is_comment: Bool {
 }
 
 type Tank = reef | pond
-data Jotting { kit: Kit, shape: Shape, low: Number, high: Number, layout: Layout }
+data Jotting { wording: Wording, shape: Shape, low: Number, high: Number, layout: Layout }
 
 // An entry has a byte-order mark if it began one of several files that were joined.
 data Entry { tank: Tank, has_mark: Bool, has_slip: Bool, slip: Slip, jottings: List<Jotting> }
@@ -218,16 +219,19 @@ fn Model.add_entry(edit self, entry: Entry, rows: [FactorRow]) {
   }
 
   for jotting in entry.jottings {
-    (kit, layout) = (jotting.kit, jotting.layout)
+    (wording, layout) = (jotting.wording, jotting.layout)
     if layout.line_above is some(line) { @lines.push(line) }
-    found = rows.first_where(row => row.source == kit.source)
+    found = rows.first_where(row => row.source == wording.source)
     (value, cells) = jotting.value_texts(found?.billionths else 0)
-    unit = if kit.unit == "" { "" } else { "{layout.before_unit}{kit.unit}" }
-    original = "{kit.label} {value}{unit}{layout.comment}"
+    unit = if wording.unit == "" { "" } else { "{layout.before_unit}{wording.unit}" }
+    original = "{wording.label} {value}{unit}{layout.comment}"
     @lines.push("{layout.indent}{original}")
     match found {
-      none =>
-        @add_problem(place, if kit.problem == "" { "no_factor" } else { kit.problem }, original)
+      none => @add_problem(
+        place,
+        if wording.problem == "" { "no_factor" } else { wording.problem },
+        original,
+      )
       some(_) if entry.has_slip => @add_problem(place, "no_heading", original)
       some(row) => @csv += "{@lines.size},{place},{row.label},{jotting.shape.kind},{cells},{row.unit},,{original}\n"
     }
