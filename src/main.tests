@@ -1,6 +1,10 @@
 // These tests run the real main on a simulated machine.
 import csv
 import server/scenarios { CommandResult, run_command, start_command, write_file }
+import ./command/helpers {
+  expect_reports, factor_columns, header, header_with_kit, is_refusal, kit_columns, refusal,
+  reported_lines, run_diary, table_of, unclear,
+}
 import ./kit_model { KitModel, KitPlan }
 import ./model { Model, Plan }
 import ./rounding_model { round_csv }
@@ -8,16 +12,10 @@ import ./rounding_model { round_csv }
 const sample_factors: Str = embed "../example/factors.csv"
 const sample_diary: Str = embed "../example/diary.txt"
 const sample_output: Str = embed "../example/diary.csv"
-const header = "line,date,tank,test,kind,value,low,high,unit,problem,original\n"
-const unclear = "unclear nitrate basis (write NO3 for the whole ion, or NO3-N for nitrogen)"
 
 fn with_tool(scene: fn()) {
   files = [("factors.csv", sample_factors), ("diary.txt", sample_diary)]
   scenarios.run(main, autostart: false, files: files.map(x => (x.0, x.1.bytes)), scene)
-}
-
-fn refusal(message: Str) -> CommandResult {
-  CommandResult { exit_code: 2, stderr: "tankcsv: {message}\n" }
 }
 
 test "the example is converted, and its unclear reading is reported" with scenarios {
@@ -90,25 +88,15 @@ test "a reader that goes away ends the tool with 141" with scenarios {
 
 test "the command matches the model" (plan: Plan) with scenarios {
   expected = Model(plan)
-  scenarios.run(main, autostart: false, files: [("factors.csv", expected.factors.bytes)], () => {
-    ran = run_command("-f factors.csv", input: expected.diary)
+  with_tool(() => {
+    ran = run_diary(expected.diary, factors: expected.factors)
     expect csv.rows(ran.stdout, ',') == csv.rows(expected.csv, ',')
 
     // The CSV library may quote a row that doesn't need it. Every other byte has to match.
     expect ran.stdout.replace("\"", "") == expected.csv
-    expect ran.stderr.lines().map(line => Text(line.split(':').list()[2]))
-      == expected.reported_lines
+    expect reported_lines(ran) == expected.reported_lines
     expect ran.exit_code == if expected.reported_lines.is_empty() { 0 } else { 1 }
   })
-}
-
-fn run_by_table(rows: Str, diary: Str) -> CommandResult {
-  write_file("f.csv", "label,unit,multiply_by,to_label,to_unit\n{rows}\n")
-  run_command("--factors f.csv", input: diary)
-}
-
-fn is_refusal(ran: CommandResult, start: Str) -> Bool {
-  ran.exit_code == 2 and ran.stdout == "" and ran.stderr.starts_with("tankcsv: {start}")
 }
 
 test "nitrogen isn't turned into the ion by a factor that nothing checks" with scenarios {
@@ -119,7 +107,8 @@ test "nitrogen isn't turned into the ion by a factor that nothing checks" with s
     ("NO3-N,ppm,1,NO3,mg/dm3\nNO3-N,mg/L,1,NO3,mg/dm3", "NO3-N 10 ppm", 2),
   )
   with_tool(() => {
-    expect is_refusal(run_by_table(rows, "2027-01-03 Reef\n  {reading}\n"), "f.csv:{line}: ")
+    ran = run_diary("2027-01-03 Reef\n  {reading}\n", factors: table_of(rows))
+    expect is_refusal(ran, "f.csv:{line}: ")
   })
 }
 
@@ -133,7 +122,8 @@ test "a row in unknown units may come before its companion" with scenarios {
     5,2027-01-03,Reef,temp,exact,78,,,°F,,temp 78F
     """
   with_tool(() => {
-    expect run_by_table(rows, diary) == CommandResult { stdout: "{header}{output}\n" }
+    expect run_diary(diary, factors: table_of(rows))
+      == CommandResult { stdout: "{header}{output}\n" }
   })
 }
 
@@ -157,7 +147,7 @@ test "an indented line with a date is taken for a heading" with scenarios {
     8,2027-01-05,Nano,NO3,exact,10,,,mg/L,,NO3 10 ppm
     """
   with_tool(() => {
-    ran = run_by_table("NO3,ppm,1,NO3,mg/L", lines.join("\n"))
+    ran = run_diary(lines.join("\n"))
     expect (ran.exit_code, ran.stdout) == (1, "{header}{output}\n")
     expect ran.stderr.contains("input:6: this reading isn't under a valid date")
   })
@@ -180,7 +170,7 @@ test "a heading that's commented out ends the entry above" with scenarios {
     7,,,,,,,,,no_heading,NO3 40 ppm
     """
   with_tool(() => {
-    ran = run_by_table("NO3,ppm,1,NO3,mg/L", lines.join("\n"))
+    ran = run_diary(lines.join("\n"))
     expect (ran.exit_code, ran.stdout) == (1, "{header}{output}\n")
     expect ran.stderr.contains("input:4: this reading isn't under a valid date")
   })
@@ -202,15 +192,15 @@ test "other comments, and an entry that's wholly commented out, are ignored" wit
     8,2027-01-05,Nano,NO3,exact,10,,,mg/L,,NO3 10 ppm
     """
   with_tool(() => {
-    expect run_by_table("NO3,ppm,1,NO3,mg/L", lines.join("\n"))
-      == CommandResult { stdout: "{header}{output}\n" }
+    expect run_diary(lines.join("\n")) == CommandResult { stdout: "{header}{output}\n" }
   })
 }
 
 test "Fahrenheit isn't converted to Celsius by a factor" with scenarios {
   with_tool(() => {
     rows = "temp,°C,1,temp,°C\ntemp,°F,0.5556,temp,°C"
-    expect is_refusal(run_by_table(rows, "2027-01-03 Reef\n  temp 78 °F\n"), "f.csv:3: ")
+    ran = run_diary("2027-01-03 Reef\n  temp 78 °F\n", factors: table_of(rows))
+    expect is_refusal(ran, "f.csv:3: ")
   })
 }
 
@@ -221,39 +211,11 @@ test "µeq/L and nM count moles" with scenarios {
     """
   with_tool(() => {
     rows = "NO3-N,µeq/L,1,NO3,µeq/L\nNO3-N,ppm,71.39,NO3,µeq/L"
-    expect run_by_table(rows, "2027-01-03 Reef\n  NO3-N 10 µeq/L\n  NO3-N 2 ppm\n")
+    expect run_diary("2027-01-03 Reef\n  NO3-N 10 µeq/L\n  NO3-N 2 ppm\n", factors: table_of(rows))
       == CommandResult { stdout: "{header}{output}\n" }
-    expect run_by_table("NO3-N,nM,1,NO3,nM", "2027-01-03 Reef\n  NO3-N 10 nM\n")
+    expect run_diary("2027-01-03 Reef\n  NO3-N 10 nM\n", factors: table_of("NO3-N,nM,1,NO3,nM"))
       == CommandResult { stdout: "{header}2,2027-01-03,Reef,NO3,exact,10,,,nM,,NO3-N 10 nM\n" }
   })
-}
-
-const kit_factors = """
-  label,unit,multiply_by,to_label,to_unit
-  NO3,ppm,1,NO3,mg/L
-  NO3,mg/L,1,NO3,mg/L
-  NO3,ppb,0.001,NO3,mg/L
-  NO3-N,mg/L,4.427,NO3,mg/L
-  ammonia,ppm,1,ammonia,mg/L
-  pH,,1,pH,
-  """
-
-const kit_columns = "kit,label,unit,lowest,tank,since"
-
-fn run_by_kits(kits: Str, diary: Str, factors: Str = kit_factors) -> CommandResult {
-  write_file("f.csv", factors)
-  write_file("k.csv", kits)
-  run_command("--factors f.csv --kits k.csv", input: diary)
-}
-
-// Each report is a line's number, and the start of its message.
-fn expect_by_kits(kits: Str, diary: Str, output: Str, reports: [Str], factors: Str = kit_factors) {
-  ran = run_by_kits(kits, diary, factors)
-  expect (ran.exit_code, ran.stdout) == (1, "{header.trim()},kit\n{output}\n")
-  expect ran.stderr.lines().size == reports.size
-  for at, message in ran.stderr.lines() {
-    expect message.starts_with("tankcsv: standard input:{reports[at]}")
-  }
 }
 
 test "a reading uses the kit that was in use on its date" with scenarios {
@@ -284,8 +246,11 @@ test "a reading uses the kit that was in use on its date" with scenarios {
     9,2025-12-31,Reef,,,,,,,unclear_basis,nitrate 10 ppm,
     10,2025-12-31,Reef,,,,,,,unknown_kit,ammonia 0 ppm,
     """
-  reports: List<Str> = ["9: unclear nitrate basis (write", "10: no kit covers this zero"]
-  with_tool(() => expect_by_kits(kits, diary, output, reports))
+  with_tool(() => {
+    ran = run_diary(diary, kits)
+    expect (ran.exit_code, ran.stdout) == (1, "{header_with_kit}{output}\n")
+    expect_reports(ran, ["9: unclear nitrate basis (write", "10: no kit covers this zero"])
+  })
 }
 
 test "a kit's limit turns ND and smaller numbers into bounds" with scenarios {
@@ -317,8 +282,11 @@ test "a kit's limit turns ND and smaller numbers into bounds" with scenarios {
     9,2027-01-03,Reef,,,,,,,bad_reading,nitrate ND [shop],
     10,2027-01-03,Reef,,,,,,,bad_reading,ammonia ND ppm,
     """
-  reports: List<Str> = ["9: ND needs a detection limit", "10: expected a value"]
-  with_tool(() => expect_by_kits(kits, diary, output, reports))
+  with_tool(() => {
+    ran = run_diary(diary, kits)
+    expect (ran.exit_code, ran.stdout) == (1, "{header_with_kit}{output}\n")
+    expect_reports(ran, ["9: ND needs a detection limit", "10: expected a value"])
+  })
 }
 
 test "a reading uses its tank's kit, or the one that it names" with scenarios {
@@ -351,8 +319,11 @@ test "a reading uses its tank's kit, or the one that it names" with scenarios {
     10,2027-01-03,Pond,,,,,,,unclear_basis,nitrate 10 ppm,
     11,2027-01-03,Pond,NO3,exact,2,,,mg/L,,NO3 2 ppm,
     """
-  reports: List<Str> = ["7: no kit of this name", "8: no kit of this name", "10: unclear"]
-  with_tool(() => expect_by_kits(kits, diary, output, reports))
+  with_tool(() => {
+    ran = run_diary(diary, kits)
+    expect (ran.exit_code, ran.stdout) == (1, "{header_with_kit}{output}\n")
+    expect_reports(ran, ["7: no kit of this name", "8: no kit of this name", "10: unclear"])
+  })
 }
 
 test "a reading that doesn't fit its kit is reported" with scenarios {
@@ -385,16 +356,19 @@ test "a reading that doesn't fit its kit is reported" with scenarios {
     9,2027-01-03,Reef,,,,,,,no_factor,nitrate 1 gpg,
     11,,,,,,,,,no_heading,nitrate 10 [API],
     """
-  reports: List<Str> = [
-    "2: unclear nitrate basis (this reading's kit",
-    "3: unclear",
-    "4: unclear",
-    "5: unclear nitrate basis (write",
-    "8: this unit has another factor",
-    "9: the table has no factor",
-    "11: this reading isn't under",
-  ]
-  with_tool(() => expect_by_kits(kits, diary, output, reports))
+  with_tool(() => {
+    ran = run_diary(diary, kits)
+    expect (ran.exit_code, ran.stdout) == (1, "{header_with_kit}{output}\n")
+    expect_reports(ran, [
+      "2: unclear nitrate basis (this reading's kit",
+      "3: unclear",
+      "4: unclear",
+      "5: unclear nitrate basis (write",
+      "8: this unit has another factor",
+      "9: the table has no factor",
+      "11: this reading isn't under",
+    ])
+  })
 }
 
 test "kits that can't be used are refused with their file and line" with scenarios {
@@ -407,7 +381,7 @@ test "kits that can't be used are refused with their file and line" with scenari
     ("API,nitrate,ppm,5,,2026-01-01", 2),
   )
   with_tool(() => {
-    ran = run_by_kits("{kit_columns}\n{rows}\n", "2027-01-03 Reef\n  nitrate 10\n")
+    ran = run_diary("2027-01-03 Reef\n  nitrate 10\n", kits: "{kit_columns}\n{rows}\n")
     expect is_refusal(ran, "k.csv:{line}: ")
     expect run_command("-f factors.csv --kits x diary.txt") == refusal("x: no such file or folder")
   })
@@ -428,8 +402,7 @@ test "without --kits, a reading can't name a kit or say ND" with scenarios {
     5,2027-01-03,Reef,ammonia,exact,0,,,mg/L,,ammonia 0 ppm
     """
   with_tool(() => {
-    write_file("f.csv", kit_factors)
-    ran = run_command("--factors f.csv", input: diary)
+    ran = run_diary(diary)
     expect (ran.exit_code, ran.stdout) == (1, "{header}{output}\n")
     expect ran.stderr.contains("input:3: expected only a unit")
   })
@@ -438,7 +411,9 @@ test "without --kits, a reading can't name a kit or say ND" with scenarios {
 test "a file with no kits in it still adds the column" with scenarios {
   output = "2,2027-01-03,Reef,pH,exact,8,,,,,pH 8,\n3,2027-01-03,Reef,,,,,,,unknown_kit,pH 8 [API],"
   with_tool(() => {
-    expect_by_kits(kit_columns, "2027-01-03 Reef\n pH 8\n pH 8 [API]", output, ["3: no kit"])
+    ran = run_diary("2027-01-03 Reef\n pH 8\n pH 8 [API]", kits: kit_columns)
+    expect (ran.exit_code, ran.stdout) == (1, "{header_with_kit}{output}\n")
+    expect_reports(ran, ["3: no kit"])
   })
 }
 
@@ -450,38 +425,26 @@ test "a date ends an entry even in a kit's name" with scenarios {
     3,,,,,,,,,bad_heading,pH 7 [lot-2026-12-01],
     4,,,,,,,,,no_heading,pH 6,
     """
-  with_tool(() => expect_by_kits(kits, diary, output, ["3: expected a date", "4: this reading"]))
+  with_tool(() => {
+    ran = run_diary(diary, kits)
+    expect (ran.exit_code, ran.stdout) == (1, "{header_with_kit}{output}\n")
+    expect_reports(ran, ["3: expected a date", "4: this reading"])
+  })
 }
 
 test "the command matches the model of kits" (plan: KitPlan) with scenarios {
   expected = KitModel(plan)
   with_tool(() => {
-    write_file("f.csv", expected.factors)
-    write_file("k.csv", expected.kits)
-    ran = run_command("-f f.csv --kits k.csv", input: expected.diary)
+    ran = run_diary(expected.diary, expected.kits, expected.factors)
     expect ran.stdout.replace("\"", "") == expected.csv
-    expect ran.stderr.lines().map(line => Text(line.split(':').list()[2]))
-      == expected.reported_lines
+    expect reported_lines(ran) == expected.reported_lines
     expect ran.exit_code == if expected.reported_lines.is_empty() { 0 } else { 1 }
 
     for (row, line) in expected.faulty_rows {
-      write_file("k.csv", "{expected.kits.lines()[..line - 1].join("\n")}\n{row}")
-      expect is_refusal(run_command("-f f.csv --kits k.csv", input: ""), "k.csv:{line}: ")
+      kits = "{expected.kits.lines()[..line - 1].join("\n")}\n{row}"
+      expect is_refusal(run_diary("", kits, expected.factors), "k.csv:{line}: ")
     }
   })
-}
-
-const rounding_factors = """
-  label,unit,multiply_by,to_label,to_unit
-  NO3,ppm,1,NO3,mg/L
-  NO3-N,mg/L,4.427,NO3,mg/L
-  KH,ppm,0.056,KH,dKH
-  pH,,1,pH,
-  """
-
-fn run_with_options(options: Str, diary: Str) -> CommandResult {
-  write_file("f.csv", rounding_factors)
-  run_command("--factors f.csv {options}".trim(), input: diary)
 }
 
 test "a rounded number has no zeros at the end of its decimals" with scenarios {
@@ -501,7 +464,8 @@ test "a rounded number has no zeros at the end of its decimals" with scenarios {
     6,2027-01-03,Reef,pH,exact,7.2,,,,,pH 7.2
     """
   with_tool(() => {
-    expect run_with_options("--decimals 2", diary) == CommandResult { stdout: "{header}{output}\n" }
+    expect run_diary(diary, options: "--decimals 2")
+      == CommandResult { stdout: "{header}{output}\n" }
   })
 }
 
@@ -522,7 +486,8 @@ test "a number is rounded once, after it's converted, and a half goes up" with s
     6,2027-01-03,Reef,NO3,exact,0.6,,,mg/L,,NO3-N 0.14 mg/L
     """
   with_tool(() => {
-    expect run_with_options("--decimals 1", diary) == CommandResult { stdout: "{header}{output}\n" }
+    expect run_diary(diary, options: "--decimals 1")
+      == CommandResult { stdout: "{header}{output}\n" }
   })
 }
 
@@ -543,7 +508,8 @@ test "bounds and ranges are rounded too" with scenarios {
     6,2027-01-03,Reef,NO3,above,,44,,mg/L,,NO3-N >10 mg/L
     """
   with_tool(() => {
-    expect run_with_options("--decimals 0", diary) == CommandResult { stdout: "{header}{output}\n" }
+    expect run_diary(diary, options: "--decimals 0")
+      == CommandResult { stdout: "{header}{output}\n" }
   })
 }
 
@@ -563,10 +529,10 @@ test "a reading is compared with its kit's limit before it's rounded" with scena
     5,2027-01-03,Reef,NO3,exact,12.5,,,mg/L,,nitrate 12.54 [shop],shop
     6,2027-01-03,Reef,,,,,,,bad_reading,nitrate 10.25 as N,
     """
+  kits = "{kit_columns}\nHach,NO3-N,mg/L,0.4,,2027-01-01\nshop,NO3,ppm,,,\n"
   with_tool(() => {
-    write_file("k.csv", "{kit_columns}\nHach,NO3-N,mg/L,0.4,,2027-01-01\nshop,NO3,ppm,,,\n")
-    ran = run_with_options("--kits k.csv --decimals 1", diary)
-    expect (ran.exit_code, ran.stdout) == (1, "{header.trim()},kit\n{output}\n")
+    ran = run_diary(diary, kits, options: "--decimals 1")
+    expect (ran.exit_code, ran.stdout) == (1, "{header_with_kit}{output}\n")
     expect ran.stderr.contains("input:6: expected only a unit")
   })
 }
@@ -585,7 +551,7 @@ test "a large number is rounded exactly to 9 decimals" with scenarios {
     """
   with_tool(() => {
     stderr = "tankcsv: standard input:4: {unclear}: nitrate 5.25 ppm\n"
-    expect run_with_options("--decimals 9", diary)
+    expect run_diary(diary, options: "--decimals 9")
       == CommandResult { exit_code: 1, stdout: "{header}{output}\n", stderr }
   })
 }
@@ -601,7 +567,7 @@ test "without --decimals, nothing is rounded" with scenarios {
     3,2027-01-03,Reef,NO3,exact,0.546543204903,,,mg/L,,NO3-N 0.123456789 mg/L
     """
   with_tool(() => {
-    expect run_with_options("", diary) == CommandResult { stdout: "{header}{output}\n" }
+    expect run_diary(diary) == CommandResult { stdout: "{header}{output}\n" }
   })
 }
 
@@ -621,56 +587,38 @@ test "rounding never takes an upper bound to zero, or closes a range" with scena
     5,2027-01-03,Reef,pH,range,,7,8,,,pH 7.2-7.4,
     6,2027-01-03,Reef,NO3,exact,0.4427,,,mg/L,,nitrate 0.1,Hach
     """
+  kits = "{kit_columns}\nHach,NO3-N,mg/L,0.1,,2027-01-01\n"
   with_tool(() => {
-    write_file("k.csv", "{kit_columns}\nHach,NO3-N,mg/L,0.1,,2027-01-01\n")
-    expect run_with_options("--kits k.csv --decimals 0", diary)
-      == CommandResult { stdout: "{header.trim()},kit\n{output}\n" }
+    expect run_diary(diary, kits, options: "--decimals 0")
+      == CommandResult { stdout: "{header_with_kit}{output}\n" }
   })
 }
 
 test "--decimals takes only a whole number from 0 to 9" with scenarios {
   count = each("10", "1.5", "-1", "two", "1e0", "0x1", "99999999999999999999", "")
   with_tool(() => {
-    ran = run_with_options("--decimals{each(" ", "=")}{count}", "2027-01-03 Reef\n  NO3 10 ppm\n")
+    ran = run_diary("2027-01-03 Reef\n  NO3 10 ppm\n", options: "--decimals{each(" ", "=")}{count}")
     expect (ran.exit_code, ran.stdout) == (2, "")
     expect ran.stderr.lines()[0].contains("--decimals")
   })
 }
 
-fn expect_only_rounding(command: Str, decimals: Decimals, diary: Str, unrounded_csv: Str) {
-  plain = run_command(command, input: diary)
-  rounded = run_command("{command} --decimals {decimals}", input: diary)
-  expect rounded.stdout.replace("\"", "") == round_csv(unrounded_csv, decimals)
+fn expect_only_rounding(diary: Str, kits: Str?, factors: Str, decimals: Decimals, plain_csv: Str) {
+  plain = run_diary(diary, kits, factors)
+  rounded = run_diary(diary, kits, factors, options: "--decimals {decimals}")
+  expect rounded.stdout.replace("\"", "") == round_csv(plain_csv, decimals)
   expect (rounded.exit_code, rounded.stderr) == (plain.exit_code, plain.stderr)
 }
 
 test "rounding matches its model" (plan: Plan, decimals: Decimals) with scenarios {
-  expected = Model(plan)
-  with_tool(() => {
-    write_file("f.csv", expected.factors)
-    expect_only_rounding("-f f.csv", decimals, expected.diary, expected.csv)
-  })
+  model = Model(plan)
+  with_tool(() => expect_only_rounding(model.diary, none, model.factors, decimals, model.csv))
 }
 
 test "rounding matches its model with kits" (plan: KitPlan, decimals: Decimals) with scenarios {
-  expected = KitModel(plan)
-  with_tool(() => {
-    write_file("f.csv", expected.factors)
-    write_file("k.csv", expected.kits)
-    expect_only_rounding("-f f.csv --kits k.csv", decimals, expected.diary, expected.csv)
-  })
+  model = KitModel(plan)
+  with_tool(() => expect_only_rounding(model.diary, model.kits, model.factors, decimals, model.csv))
 }
-
-const trace_factors = """
-  label,unit,multiply_by,to_label,to_unit
-  NO3,ppm,1,NO3,mg/L
-  NO3-N,mg/L,4.427,NO3,mg/L
-  NO2,ppm,1,NO2,mg/L
-  NO2-N,ppm,3.284,NO2,mg/L
-  ammonia,ppm,1,ammonia,mg/L
-  PO4,ppb,0.001,PO4,mg/L
-  pH,,1,pH,
-  """
 
 test "rounding hides no ammonia, and moves no bound inward" with scenarios {
   diary = """
@@ -700,11 +648,10 @@ test "rounding hides no ammonia, and moves no bound inward" with scenarios {
     11,2027-01-03,Reef,NO3,range,,0,5,mg/L,,NO3 0-5 ppm,
     12,2027-01-03,Reef,PO4,exact,0,,,mg/L,,PO4 0 ppb,
     """
+  kits = "{kit_columns}\nAPI,ammonia,ppm,0.25,,2026-01-01\n"
   with_tool(() => {
-    write_file("f.csv", trace_factors)
-    write_file("k.csv", "{kit_columns}\nAPI,ammonia,ppm,0.25,,2026-01-01\n")
-    expect run_command("--factors f.csv --kits k.csv --decimals 0", input: diary)
-      == CommandResult { stdout: "{header.trim()},kit\n{output}\n" }
+    expect run_diary(diary, kits, options: "--decimals 0")
+      == CommandResult { stdout: "{header_with_kit}{output}\n" }
   })
 }
 
@@ -733,8 +680,7 @@ test "a number under one step is left unrounded, in any column" with scenarios {
     10,2027-01-03,Reef,NO3,exact,0.04427,,,mg/L,,NO3-N 0.01 mg/L
     """
   with_tool(() => {
-    write_file("f.csv", trace_factors)
-    expect run_command("--factors f.csv --decimals 1", input: diary)
+    expect run_diary(diary, options: "--decimals 1")
       == CommandResult { stdout: "{header}{output}\n" }
   })
 }
@@ -775,14 +721,17 @@ test "a zero that no kit covers is reported, if its test has a limit" with scena
     11,2027-01-03,Reef # water change,,,,,,,unclear_basis,nitrate 0 ppm,
     13,,,,,,,,,no_heading,ammonia 0 ppm,
     """
-  reports: List<Str> = [
-    "3: no kit covers this zero",
-    "4: no kit covers this zero",
-    "8: no kit covers this zero",
-    "11: unclear",
-    "13: this reading isn't under",
-  ]
-  with_tool(() => expect_by_kits(kits, diary, output, reports, trace_factors))
+  with_tool(() => {
+    ran = run_diary(diary, kits)
+    expect (ran.exit_code, ran.stdout) == (1, "{header_with_kit}{output}\n")
+    expect_reports(ran, [
+      "3: no kit covers this zero",
+      "4: no kit covers this zero",
+      "8: no kit covers this zero",
+      "11: unclear",
+      "13: this reading isn't under",
+    ])
+  })
 }
 
 test "ditto marks don't hide a kit" with scenarios {
@@ -793,16 +742,15 @@ test "ditto marks don't hide a kit" with scenarios {
     `Hach,NO3-N,mg/L,0.5,,2027-01-01,"`,
   ]
   with_tool(() => {
-    ran = run_by_kits("{lines.join("\n")}\n", "2027-01-03 Reef\n  nitrate 10\n", trace_factors)
+    ran = run_diary("2027-01-03 Reef\n  nitrate 10\n", kits: "{lines.join("\n")}\n")
     expect is_refusal(ran, "k.csv:3: a cell runs over more than one line")
   })
 }
 
 test "ditto marks don't hide a factor" with scenarios {
-  lines = ["label,unit,multiply_by,to_label,to_unit,note", `pH,,1,pH,,"`, `KH,dKH,1,KH,dKH,"`]
+  lines = ["{factor_columns},note", `pH,,1,pH,,"`, `KH,dKH,1,KH,dKH,"`]
   with_tool(() => {
-    write_file("f.csv", lines.join("\n"))
-    ran = run_command("-f f.csv diary.txt")
+    ran = run_diary("2027-01-03 Reef\n  KH 4 dKH\n", factors: lines.join("\n"))
     expect is_refusal(ran, "f.csv:2: a cell runs over more than one line")
   })
 }
@@ -828,10 +776,11 @@ test "nitrogen in Nmg/L isn't converted as the ion" with scenarios {
     6,2025-12-31,Reef,,,,,,,no_factor,NO3 10 ng/L,
     """
   kits = "{kit_columns}\nAPI,NO3,ppm,5,,2026-01-01\n"
-  reports: List<Str> = ["2: unclear", "3: unclear", "6: the table has no factor"]
   with_tool(() => {
-    expect_by_kits(kits, diary, output, reports, factors)
-    expect is_refusal(run_by_kits(kits, diary, "{factors}\nNO3,nmg/l,1,NO3,mg/L"), "f.csv:4: ")
+    ran = run_diary(diary, kits, factors)
+    expect (ran.exit_code, ran.stdout) == (1, "{header_with_kit}{output}\n")
+    expect_reports(ran, ["2: unclear", "3: unclear", "6: the table has no factor"])
+    expect is_refusal(run_diary(diary, kits, "{factors}\nNO3,nmg/l,1,NO3,mg/L"), "f.csv:4: ")
   })
 }
 
@@ -841,7 +790,8 @@ test "a wrong factor isn't let through by the signs around a unit's basis" with 
     ("NO3-N,mgL-1,1,NO3-N,mg/L\nNO3-N,mgNL-1,4.427,NO3-N,mg/L", "NO3-N 10 mgNL-1"),
   )
   with_tool(() => {
-    expect is_refusal(run_by_table(rows, "2027-01-03 Reef\n  {reading}\n"), "f.csv:3: ")
+    ran = run_diary("2027-01-03 Reef\n  {reading}\n", factors: table_of(rows))
+    expect is_refusal(ran, "f.csv:3: ")
   })
 }
 
@@ -873,6 +823,7 @@ test "a sound factor isn't refused for the signs around a unit's basis" with sce
     7,2027-01-03,Reef,NO3,exact,10,,,mg/L,,NO3 10 mg/L[NO3]
     """
   with_tool(() => {
-    expect run_by_table(rows, diary) == CommandResult { stdout: "{header}{output}\n" }
+    expect run_diary(diary, factors: table_of(rows))
+      == CommandResult { stdout: "{header}{output}\n" }
   })
 }
