@@ -3,7 +3,83 @@ import csv
 import server/scenarios { CommandResult }
 import ../main { with_tool }
 import ../model { Model, Plan }
-import ./helpers { header, reported_lines, run_diary }
+import ./helpers { expect_reports, header, reported_lines, run_diary, table_of }
+
+test "a value is read just if it's written as FORMAT.md says" with scenarios {
+  rows = """
+    NO3,ppm,1,NO3,mg/L
+    NO3-N,ppm,4.427,NO3,mg/L
+    KH as CaCO3,ppm,0.056,KH,dKH
+    """
+  diary = """
+    2027-01-03 Reef
+      NO3 5 to 10 ppm
+      NO₃-N: < .25ppm
+      nitrate 1–2 ppm as N
+      KH 80 ppm as CaCO3
+      NO3 <0 ppm
+      NO3 10-5 ppm
+      NO3 0,5 ppm
+      NO3 9000000001 ppm
+      NO3<5 ppm
+      NO3 ≤ 5 ppm
+      NO3 160+ ppm
+    """
+  output = """
+    2,2027-01-03,Reef,NO3,range,,5,10,mg/L,,NO3 5 to 10 ppm
+    3,2027-01-03,Reef,NO3,below,,,1.10675,mg/L,,NO₃-N: < .25ppm
+    4,2027-01-03,Reef,NO3,range,,4.427,8.854,mg/L,,nitrate 1–2 ppm as N
+    5,2027-01-03,Reef,KH,exact,4.48,,,dKH,,KH 80 ppm as CaCO3
+    6,2027-01-03,Reef,,,,,,,bad_reading,NO3 <0 ppm
+    7,2027-01-03,Reef,,,,,,,bad_reading,NO3 10-5 ppm
+    8,2027-01-03,Reef,,,,,,,bad_reading,"NO3 0,5 ppm"
+    9,2027-01-03,Reef,,,,,,,bad_reading,NO3 9000000001 ppm
+    10,2027-01-03,Reef,,,,,,,bad_reading,NO3<5 ppm
+    11,2027-01-03,Reef,,,,,,,unclear_basis,NO3 ≤ 5 ppm
+    12,2027-01-03,Reef,,,,,,,bad_reading,NO3 160+ ppm
+    """
+  with_tool(() => {
+    ran = run_diary(diary, factors: table_of(rows))
+    expect (ran.exit_code, ran.stdout) == (1, "{header}{output}\n")
+    expect_reports(ran, [
+      "6: a detection limit",
+      "7: a range has to go",
+      "8: expected a number",
+      "9: expected a number",
+      "10: expected a value",
+      "11: unclear",
+      "12: expected only a unit",
+    ])
+  })
+}
+
+test "all of a heading after its date is the tank's name, however lines end" with scenarios {
+  lines = [
+    "\u{feff}2028-02-29 Big,   \"blue\"\r\n",
+    "  pH 7.20\r\n",
+    "2027-02-29 Pond\r",
+    "  nitrate 5 ppm\u{2028}",
+    "  pH 7\n",
+    "2027-01-03 Reef NO3 80 ppm\n",
+    "  pH 8\n",
+    "2027-01-04 '57 Chevy\n",
+    "  pH 6\n",
+  ]
+  rows = [
+    `2,2028-02-29,"Big, ""blue""",pH,exact,7.2,,,,,pH 7.20`,
+    `3,,,,,,,,,bad_heading,2027-02-29 Pond`,
+    `4,,,,,,,,,unclear_basis,nitrate 5 ppm`,
+    `5,,,,,,,,,no_heading,pH 7`,
+    `7,2027-01-03,Reef NO3 80 ppm,pH,exact,8,,,,,pH 8`,
+    `"9","2027-01-04","''57 Chevy","pH","exact","6","","","","","pH 6"`,
+  ]
+  output = rows.join("\n")
+  with_tool(() => {
+    ran = run_diary(lines.join(""))
+    expect (ran.exit_code, ran.stdout) == (1, "{header}{output}\n")
+    expect_reports(ran, ["3: expected a date", "4: unclear", "5: this reading isn't under"])
+  })
+}
 
 test "an indented line with a date is taken for a heading" with scenarios {
   lines = [

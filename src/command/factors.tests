@@ -48,6 +48,38 @@ test "µeq/L and nM count moles" with scenarios {
   })
 }
 
+test "weights and moles may come out as nitrogen" with scenarios {
+  rows = """
+    NO3,ppm,0.2259,NO3-N,mg/L
+    NO3-N,ppb,0.001,NO3-N,mg/L
+    NO3,mmol/L,14.007,NO3-N,mg/L
+    NO3-N,mM,14.007,NO3-N,mg/L
+    NO3,uM,0.014007,NO3-N,mg/L
+    NO3,meq/L,14.007,NO3-N,mg/L
+    """
+  diary = """
+    2027-01-03 Reef
+      NO3 20-40 ppm
+      NO3-N <50 ppb
+      NO3 2 mmol/L
+      NO3-N 2 mM
+      NO3 >100 uM
+      NO3 0.5 meq/L
+    """
+  output = """
+    2,2027-01-03,Reef,NO3-N,range,,4.518,9.036,mg/L,,NO3 20-40 ppm
+    3,2027-01-03,Reef,NO3-N,below,,,0.05,mg/L,,NO3-N <50 ppb
+    4,2027-01-03,Reef,NO3-N,exact,28.014,,,mg/L,,NO3 2 mmol/L
+    5,2027-01-03,Reef,NO3-N,exact,28.014,,,mg/L,,NO3-N 2 mM
+    6,2027-01-03,Reef,NO3-N,above,,1.4007,,mg/L,,NO3 >100 uM
+    7,2027-01-03,Reef,NO3-N,exact,7.0035,,,mg/L,,NO3 0.5 meq/L
+    """
+  with_tool(() => {
+    expect run_diary(diary, factors: table_of(rows))
+      == CommandResult { stdout: "{header}{output}\n" }
+  })
+}
+
 test "nitrogen in Nmg/L isn't converted as the ion" with scenarios {
   factors = """
     label,unit,multiply_by,to_label,to_unit
@@ -118,6 +150,54 @@ test "a sound factor isn't refused for the signs around a unit's basis" with sce
   with_tool(() => {
     expect run_diary(diary, factors: table_of(rows))
       == CommandResult { stdout: "{header}{output}\n" }
+  })
+}
+
+test "a basis is found before, inside and after its unit" with scenarios {
+  rows = """
+    NO3-N,N(mg/L),4.427,NO3,mg/L
+    NO3-N,(mg-N/L),4.427,NO3,mg/L
+    NO3-N,Nug/L,0.004427,NO3,mg/L
+    NO3-N,mgN/L-as-N,4.427,NO3,mg/L
+    NO3-N,N(gpg),75.78,NO3,mg/L
+    NO3,gpg,17.118,NO3,mg/L
+    NO3-N,ng-N/L,0.000004427,NO3,mg/L
+    NO3,ng/L,0.000001,NO3,mg/L
+    """
+  diary = """
+    2027-01-03 Reef
+      NO3-N 10 N(mg/L)
+      NO3-N <2 (mg-N/L)
+      NO3-N 500 Nug/L
+      NO3-N 1-2 mgN/L-as-N
+      NO3-N 2 N(gpg)
+      NO3-N 1000 ng-N/L
+      NO3 1000 ng/L
+      NO3 500 Nug/L
+    """
+  output = """
+    2,2027-01-03,Reef,NO3,exact,44.27,,,mg/L,,NO3-N 10 N(mg/L)
+    3,2027-01-03,Reef,NO3,below,,,8.854,mg/L,,NO3-N <2 (mg-N/L)
+    4,2027-01-03,Reef,NO3,exact,2.2135,,,mg/L,,NO3-N 500 Nug/L
+    5,2027-01-03,Reef,NO3,range,,4.427,8.854,mg/L,,NO3-N 1-2 mgN/L-as-N
+    6,2027-01-03,Reef,NO3,exact,151.56,,,mg/L,,NO3-N 2 N(gpg)
+    7,2027-01-03,Reef,NO3,exact,0.004427,,,mg/L,,NO3-N 1000 ng-N/L
+    8,2027-01-03,Reef,NO3,exact,0.001,,,mg/L,,NO3 1000 ng/L
+    9,2027-01-03,Reef,,,,,,,unclear_basis,NO3 500 Nug/L
+    """
+  with_tool(() => {
+    ran = run_diary(diary, factors: table_of(rows))
+    expect (ran.exit_code, ran.stdout) == (1, "{header}{output}\n")
+    expect_reports(ran, ["9: unclear"])
+  })
+}
+
+test "brackets around a whole unknown unit stay, so its companion needs them too" with scenarios {
+  rows = "NO3-N,(gr-N/gal),75.78,NO3,mg/L\nNO3,gr/gal,17.118,NO3,mg/L"
+  with_tool(() => {
+    ran = run_diary("2027-01-03 Reef\n  NO3-N 1 (gr-N/gal)\n", factors: table_of(rows))
+    expect is_refusal(ran, "f.csv:2: ")
+    expect ran.stderr.contains("add the row NO3,(gr/gal),FACTOR,NO3,mg/L")
   })
 }
 

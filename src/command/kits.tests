@@ -1,10 +1,10 @@
 // The command with --kits.
-import server/scenarios { run_command }
+import server/scenarios { CommandResult, run_command }
 import ../kit_model { KitModel, KitPlan }
 import ../main { with_tool }
 import ./helpers {
   expect_reports, header, header_with_kit, is_refusal, kit_columns, refusal, reported_lines,
-  run_diary,
+  run_diary, table_of,
 }
 
 test "a reading uses the kit that was in use on its date" with scenarios {
@@ -76,6 +76,46 @@ test "a reading uses its tank's kit, or the one that it names" with scenarios {
     ran = run_diary(diary, kits)
     expect (ran.exit_code, ran.stdout) == (1, "{header_with_kit}{output}\n")
     expect_reports(ran, ["7: no kit of this name", "8: no kit of this name", "10: unclear"])
+  })
+}
+
+test "neither a comment nor a heading names a kit or a basis" with scenarios {
+  rows = """
+    NO3,ppm,1,NO3,mg/L
+    NO3-N,ppm,4.427,NO3,mg/L
+    Nd,ppb,1,Nd,ppb
+    """
+  kits = """
+    kit,label,unit,lowest,tank,since
+    Api,NO3,ppm,5,,
+    API,NO3,ppm,5,,2026-01-01
+    Hach,NO3-N,ppm,0.5,,
+    lab,Nd,ppb,0.1,,2026-01-01
+    """
+  diary = """
+    2027-01-03 Reef
+      nitrate 10 # as N
+      nitrate 10 [api]
+      nitrate ND [Hach]
+      Nd 5 ppb
+      Nd ND
+      nitrate ND gpg [none]
+    2027-01-04 Reef [Hach]
+      nitrate 10
+    """
+  output = """
+    2,2027-01-03,Reef,NO3,exact,10,,,mg/L,,nitrate 10 # as N,API
+    3,2027-01-03,Reef,NO3,exact,10,,,mg/L,,nitrate 10 [api],Api
+    4,2027-01-03,Reef,NO3,below,,,2.22,mg/L,,nitrate ND [Hach],Hach
+    5,2027-01-03,Reef,Nd,exact,5,,,ppb,,Nd 5 ppb,lab
+    6,2027-01-03,Reef,Nd,below,,,0.1,ppb,,Nd ND,lab
+    7,2027-01-03,Reef,,,,,,,unknown_kit,nitrate ND gpg [none],
+    9,2027-01-04,Reef [Hach],NO3,exact,10,,,mg/L,,nitrate 10,API
+    """
+  with_tool(() => {
+    ran = run_diary(diary, kits, table_of(rows), options: "--decimals 02")
+    expect (ran.exit_code, ran.stdout) == (1, "{header_with_kit}{output}\n")
+    expect_reports(ran, ["7: no kit of this name"])
   })
 }
 
@@ -259,6 +299,13 @@ test "a file with no kits in it still adds the column" with scenarios {
     ran = run_diary("2027-01-03 Reef\n pH 8\n pH 8 [API]", kits: kit_columns)
     expect (ran.exit_code, ran.stdout) == (1, "{header_with_kit}{output}\n")
     expect_reports(ran, ["3: no kit"])
+  })
+}
+
+test "a diary with no readings still has the kit column" with scenarios {
+  with_tool(() => {
+    expect run_diary("# Nothing yet.\n", kits: "{kit_columns}\n", options: "-")
+      == CommandResult { stdout: header_with_kit }
   })
 }
 
