@@ -76,7 +76,7 @@ table Place          | before: Str         | after: Str {
   before_square      | "mg"                | "/[dm3]"
 }
 
-table Sign           | text: Str {
+table TypedSign      | text: Str {
   open_round         | "("
   close_round        | ")"
   open_square        | "["
@@ -100,8 +100,8 @@ table Mark          | text: Str             | basis: Basis {
 }
 
 test "a basis takes the signs that touch it, and leaves the rest" (
-  left: List<Sign>,
-  right: List<Sign>,
+  left: List<TypedSign>,
+  right: List<TypedSign>,
 ) {
   (opening, closing) = (left.map(sign => sign.text).join(""), right.map(sign => sign.text).join(""))
   for place in Place.all {
