@@ -1,13 +1,12 @@
 // Reads a diary: files each reading under its heading, and converts it or says why it can't.
-import time
 import unicode
 import ./factors { Converted, Table, Unconverted }
+import ./headings { Heading, parse_heading }
 import ./kits { Kit, KitError, Kits, Name }
+import ./line_kind { is_dated, kind_of }
 import ./plain_text
 import ./reading { Reading, ReadingError, Shorthand }
 import ./value { Product, Value, ValueError }
-
-pub data Heading { date: time.Date, tank: Text }
 
 pub type Problem =
   | unclear_basis
@@ -23,72 +22,6 @@ pub type Outcome = converted(Converted, kit: Text?) | reported(Problem)
 
 // What became of one line of the diary.
 pub data Record { line: Int, heading: Heading?, original: Text, outcome: Outcome }
-
-type LineKind = ignored | commented_heading | heading | reading
-
-// Whatever might be meant as a heading counts as one, even if it can't be read. Otherwise the
-// readings under it would be filed under the tank above.
-fn kind_of(line: Str) -> LineKind {
-  // The claims below go by this function, so it has to say for itself that it hides no reading.
-  spec first = without_indent(line).bytes.first()
-  claim (result is :ignored | :commented_heading) == (first is none | some('#'))
-  claim if first is some('0'..='9') { result == :heading }
-  claim if is_dated(line) { result is :heading | :commented_heading }
-
-  text = without_indent(line)
-  if text.is_empty() or text.starts_with("#") {
-    return if is_commented_heading(line) { :commented_heading } else { :ignored }
-  }
-
-  is_heading = text == line or text[0].is_digit() or has_date(line.cut('#').0)
-  if is_heading { :heading } else { :reading }
-}
-
-fn without_indent(line: Str) -> Str {
-  claim line.ends_with(result)
-  claim every at in 0..line.size - result.size { line[at] is not '!'..='~' }
-  claim result.bytes.first() is not some(' ' | '\t')
-
-  unicode.split_prefix_where(line, char => char.is_space()).1
-}
-
-fn is_commented_heading(line: Str) -> Bool {
-  claim every at in 0..line.size {
-    if is_date_at(line, at)
-        and line[0] == '#'
-        and every i in 0..at { line[i] is '#' | ' ' | '\t' } {
-      result
-    }
-  }
-
-  line.starts_with("#")
-    and starts_with_date(unicode.split_prefix_where(line, char => char == '#' or char.is_space()).1)
-}
-
-fn has_date(text: [u8]) -> Bool {
-  claim result == any at in 0..text.size { is_date_at(text, at) }
-
-  for at in 0..text.size {
-    if starts_with_date(text[at..]) { return true }
-  }
-
-  false
-}
-
-// Only the shape counts, since a heading with a slip in its date still ends the entry above.
-fn starts_with_date(text: [u8]) -> Bool {
-  claim result == is_date_at(text, 0)
-
-  [y1, y2, y3, y4, '-', m1, m2, '-', d1, d2, ..] = text else return false
-  [y1, y2, y3, y4, m1, m2, d1, d2].all(byte => byte.is_digit())
-}
-
-// A heading has no comment, since tanks have names like "Tank #2".
-fn parse_heading(line: Str) -> Heading? {
-  words = unicode.words(line)
-  if words.size < 2 { return none }
-  Heading { date: try time.Date.parse(words[0]), tank: words[1..].join(" ") }
-}
 
 // What has to become of a reading: it's the table's conversion of this line, or says why there's
 // none.
@@ -329,21 +262,6 @@ spec fn last_heading(lines: [Str], count: Int) -> Heading? {
     :heading => parse_heading(line)
     :commented_heading => none
     :ignored | :reading => last_heading(lines, count - 1)
-  }
-}
-
-spec fn is_date_at(text: [u8], at: Int) -> Bool {
-  0 <= at <= text.size - 10 and every i in 0..10 {
-    if i is 4 | 7 { text[at + i] == '-' } else { '0' <= text[at + i] <= '9' }
-  }
-}
-
-// It has a date before any comment, or it's an unindented comment that begins with one.
-spec fn is_dated(line: [u8]) -> Bool {
-  any at in 0..line.size {
-    spec has_no_comment = every i in 0..at { line[i] != '#' }
-    spec has_only_signs = every i in 0..at { line[i] is '#' | ' ' | '\t' }
-    is_date_at(line, at) and (has_no_comment or (line[0] == '#' and has_only_signs))
   }
 }
 
