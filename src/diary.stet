@@ -2,6 +2,7 @@
 import unicode
 import ./factors { Converted, Table, Unconverted }
 import ./headings { Heading, parse_heading }
+import ./kit_choice { kit_for }
 import ./kits { Kit, KitError, Kits, Name }
 import ./line_kind { is_dated, kind_of }
 import ./plain_text
@@ -168,77 +169,6 @@ fn read_in_full(
 
   measured = written.value else fail ReadingError.no_value
   (Reading { quantity: written.quantity, value: measured }, none)
-}
-
-fn kit_for(written: Shorthand, heading: Heading?, kits: Kits) -> read Kit? {
-  from kits
-  claim fails
-    == (written.kit_name is some(name)
-      and every row in kits.rows { not row.is_named(Name(name), written.quantity.label) })
-  claim if succeeds { is_kit_of(result, written, heading, kits) }
-
-  label = written.quantity.label
-  if written.kit_name is some(name) {
-    return kits.named(Name(name), label) else fail KitError.unknown_kit
-  }
-
-  Heading { date, tank } = try heading
-  kits.in_use(label, date, Name(tank))
-}
-
-// It's the kit that the reading names, or else the last to begin for its date and tank, if any has.
-spec fn is_kit_of(chosen: read Kit?, written: Shorthand, heading: Heading?, kits: Kits) -> Bool {
-  label = written.quantity.label
-  if written.kit_name is some(name) {
-    return chosen is some(kit) and kits.rows.has(kit) and kit.is_named(Name(name), label)
-  }
-
-  Heading { date, tank } = heading else return chosen is none
-  match chosen {
-    some(kit) => kits.is_latest(kit, label, date, Name(tank))
-    none => every row in kits.rows { not row.has_begun(label, date, Name(tank)) }
-  }
-}
-
-// Unless a reading names its kit, it never gets one from a later date or another tank.
-pub proof fn kit_was_at_hand(written: Shorthand, heading: Heading, kits: Kits) {
-  require written.kit_name is none
-
-  claim if kit_for(written, heading, kits) returns some(kit) {
-    kit.since is some(since)
-      and since <= heading.date
-      and (kit.tank is none or kit.tank == Name(heading.tank))
-  }
-}
-
-// Whatever a reading says, its numbers come out on its kit's basis and by its kit's own factor, and
-// none is exact that the kit couldn't have measured.
-pub proof fn kit_could_have_measured(written: Shorthand, kit: Kit, conversions: Table) {
-  claim if kit.complete(written, conversions) returns full {
-    is_measured_by(kit, conversions.convert(full).value, written, conversions)
-  }
-}
-
-spec fn is_measured_by(
-  kit: Kit,
-  shown: Value<Product>,
-  written: Shorthand,
-  conversions: Table,
-) -> Bool {
-  any row in conversions.rows {
-    row.source == kit.quantity
-      and written.quantity.label is not :unclear_nitrate
-      and (written.quantity.label is :bare_nitrate or written.quantity.label == row.source.label)
-      and match shown {
-        :exact(product) => written.value is some(:exact(number))
-          and value.is_product(product, number, row.factor)
-          and not (kit.lowest is some(lowest) and number < lowest)
-        else => (written.value is some(measured) and value.is_scaled(shown, measured, row.factor))
-          or (shown is :below(product)
-            and kit.lowest is some(lowest)
-            and value.is_product(product, lowest, row.factor))
-      }
-  }
 }
 
 fn starts_with_reading(lines: [Str]) -> Bool {

@@ -4,7 +4,7 @@ import unicode
 import ./factors { Converted, Table, Unconverted }
 import ./quantity { Label, Quantity }
 import ./reading { Reading, Shorthand }
-import ./value { Limit, Measured }
+import ./value { Limit, Measured, Product, Value }
 
 // A kit's or a tank's name, in a form that ignores case and spacing.
 pub type Name { key: Text }
@@ -183,4 +183,34 @@ fn Kit.fill_in(self, written: Quantity) -> Quantity {
   quantity = written.or_else(@quantity)
   if quantity.label != @quantity.label { fail KitError.other_basis }
   quantity
+}
+
+// Whatever a reading says, its numbers come out on its kit's basis and by its kit's own factor, and
+// none is exact that the kit couldn't have measured.
+pub proof fn kit_could_have_measured(written: Shorthand, kit: Kit, conversions: Table) {
+  claim if kit.complete(written, conversions) returns full {
+    is_measured_by(kit, conversions.convert(full).value, written, conversions)
+  }
+}
+
+spec fn is_measured_by(
+  kit: Kit,
+  shown: Value<Product>,
+  written: Shorthand,
+  conversions: Table,
+) -> Bool {
+  any row in conversions.rows {
+    row.source == kit.quantity
+      and written.quantity.label is not :unclear_nitrate
+      and (written.quantity.label is :bare_nitrate or written.quantity.label == row.source.label)
+      and match shown {
+        :exact(product) => written.value is some(:exact(number))
+          and value.is_product(product, number, row.factor)
+          and not (kit.lowest is some(lowest) and number < lowest)
+        else => (written.value is some(measured) and value.is_scaled(shown, measured, row.factor))
+          or (shown is :below(product)
+            and kit.lowest is some(lowest)
+            and value.is_product(product, lowest, row.factor))
+      }
+  }
 }
