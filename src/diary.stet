@@ -1,175 +1,14 @@
-// Reads a diary: files each reading under its heading, and converts it or says why it can't.
+// Reads a diary: files each reading under its heading, and records what became of it.
 import unicode
-import ./factors { Converted, Table, Unconverted }
+import ./factors { Table }
 import ./headings { Heading, parse_heading }
-import ./kit_choice { kit_for }
-import ./kits { Kit, KitError, Kits, Name }
+import ./kits { Kits }
 import ./line_kind { is_dated, kind_of }
+import ./outcomes { Outcome, convert_line, is_outcome_of }
 import ./plain_text
-import ./reading { Reading, ReadingError, Shorthand }
-import ./value { Product, Value, ValueError }
-
-pub type Problem =
-  | unclear_basis
-  | no_factor
-  | bad_reading(ReadingError)
-  | bad_value(ValueError)
-  | bad_for_kit(KitError)
-  | bad_heading
-  | no_heading
-  | no_readings
-
-pub type Outcome = converted(Converted, kit: Text?) | reported(Problem)
 
 // What became of one line of the diary.
 pub data Record { line: Int, heading: Heading?, original: Text, outcome: Outcome }
-
-// What has to become of a reading: it's the table's conversion of this line, or says why there's
-// none.
-spec fn is_outcome_of(
-  outcome: Outcome,
-  line: Str,
-  heading: Heading?,
-  conversions: Table,
-  kits: Kits?,
-) -> Bool {
-  described = kits else return is_plain_outcome_of(outcome, line, heading, conversions)
-  if reading.parse_shorthand(line) returns written {
-    if kit_for(written, heading, described) returns chosen {
-      match chosen {
-        some(kit) => is_outcome_by_kit(outcome, written, kit, heading, conversions)
-        none => is_outcome_by_no_kit(outcome, written, heading, conversions, described)
-      }
-    } else {
-      outcome is :reported(:bad_for_kit(:unknown_kit))
-    }
-  } else {
-    outcome is :reported(:bad_reading(_) | :bad_value(_))
-  }
-}
-
-spec fn is_outcome_by_kit(
-  outcome: Outcome,
-  written: Shorthand,
-  kit: Kit,
-  heading: Heading?,
-  conversions: Table,
-) -> Bool {
-  if kit.complete(written, conversions) returns full {
-    is_conversion_of(outcome, full, kit.spelling, heading, conversions)
-  } else {
-    outcome is :reported(:bad_for_kit(_) | :unclear_basis | :no_factor)
-  }
-}
-
-spec fn is_outcome_by_no_kit(
-  outcome: Outcome,
-  written: Shorthand,
-  heading: Heading?,
-  conversions: Table,
-  kits: Kits,
-) -> Bool {
-  measured = written.value else return outcome is :reported(:bad_reading(_))
-  spec has_limit = any row in conversions.rows {
-    row.source == written.quantity and kits.gives_limit(row.caption.label, conversions)
-  }
-
-  if measured == :exact(0) and has_limit and heading is not none {
-    return outcome is :reported(:bad_for_kit(:uncovered_zero))
-  }
-
-  full = Reading { quantity: written.quantity, value: measured }
-  is_conversion_of(outcome, full, none, heading, conversions)
-}
-
-// This is all that happens without --kits.
-spec fn is_plain_outcome_of(
-  outcome: Outcome,
-  line: Str,
-  heading: Heading?,
-  conversions: Table,
-) -> Bool {
-  if reading.parse(line) returns parsed {
-    is_conversion_of(outcome, parsed, none, heading, conversions)
-  } else {
-    outcome is :reported(:bad_reading(_) | :bad_value(_))
-  }
-}
-
-spec fn is_conversion_of(
-  outcome: Outcome,
-  full: Reading,
-  kit: Text?,
-  heading: Heading?,
-  conversions: Table,
-) -> Bool {
-  if full.quantity.label is :bare_nitrate | :unclear_nitrate {
-    outcome is :reported(:unclear_basis)
-  } else if not conversions.has_factor(full.quantity) {
-    outcome is :reported(:no_factor)
-  } else if heading is none {
-    outcome is :reported(:no_heading)
-  } else {
-    conversions.convert(full) returns expected and outcome == :converted(expected, kit)
-  }
-}
-
-fn convert_line(line: Str, heading: Heading?, conversions: Table, kits: Kits?) -> Outcome {
-  claim if heading is none { result is :reported(_) }
-  claim is_outcome_of(result, line, heading, conversions, kits)
-
-  // If the kits give a test a detection limit, a zero for it is exact only by a kit that has none.
-  claim if kits is some(described)
-      and result is :converted(shown, name)
-      and shown.value is :exact(number)
-      and number.units == 0
-      and described.gives_limit(shown.caption.label, conversions) {
-    any kit in described.rows {
-      name == kit.spelling
-        and kit.lowest is none
-        and kit.comes_out_as(shown.caption.label, conversions)
-    }
-  }
-
-  outcome: Outcome = {
-    (parsed, kit) = read_in_full(line, heading, conversions, kits)
-    :converted(conversions.convert(parsed), kit?.spelling)
-  } catch e {
-    return :reported(match e {
-      ReadingError(error) => :bad_reading(error)
-      ValueError(error) => :bad_value(error)
-      KitError(error) => :bad_for_kit(error)
-      Unconverted(:unclear_basis) => :unclear_basis
-      Unconverted(:no_factor) => :no_factor
-    })
-  }
-
-  if heading is none { return :reported(:no_heading) }
-  if outcome is :converted(shown, none)
-      and kits is some(described)
-      and described.is_doubtful_zero(shown, conversions) {
-    return :reported(:bad_for_kit(:uncovered_zero))
-  }
-
-  outcome
-}
-
-// Returns the reading with all that its kit adds, and that kit.
-fn read_in_full(
-  line: Str,
-  heading: Heading?,
-  conversions: Table,
-  kits: Kits?,
-) -> (Reading, read Kit?) {
-  described = kits else return (reading.parse(line), none)
-  written = reading.parse_shorthand(line)
-  if kit_for(written, heading, described) is some(kit) {
-    return (kit.complete(written, conversions), kit)
-  }
-
-  measured = written.value else fail ReadingError.no_value
-  (Reading { quantity: written.quantity, value: measured }, none)
-}
 
 fn starts_with_reading(lines: [Str]) -> Bool {
   lines.first_where(line => kind_of(line) != :ignored) is some(next) and kind_of(next) == :reading

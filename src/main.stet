@@ -7,6 +7,7 @@ import ./factor_file
 import ./factors { Table }
 import ./kit_file
 import ./kits { Kits }
+import ./outcomes { Problem }
 import ./report
 import ./rounding { Decimals }
 import ./sheet { SheetError }
@@ -60,7 +61,7 @@ fn bad_sheet(file: cli.File, error: SheetError) -> BadInput {
 // Prints one line on standard error, with any control characters escaped.
 fn complain(message: Str) { Log.line("tankcsv: {system.unquoted_line(message)}") }
 
-fn complain_of_line(name: Str, line: Int, problem: diary.Problem, original: Str) {
+fn complain_of_line(name: Str, line: Int, problem: Problem, original: Str) {
   complain("{name}:{line}: {report.explain(problem)}: {original}")
 }
 

@@ -1,7 +1,8 @@
 // Writes the diary's records as CSV, and words their problems.
 import csv
 import system
-import ./diary { Problem, Record }
+import ./diary { Record }
+import ./outcomes { Problem }
 import ./rounding { Decimals, round }
 import ./value { Product, Value }
 
