@@ -35,27 +35,32 @@ pub fn convert_line(line: Str, heading: Heading?, conversions: Table, kits: Kits
     }
   }
 
-  outcome: Outcome = {
-    (parsed, kit) = read_in_full(line, heading, conversions, kits)
-    :converted(conversions.convert(parsed), kit?.spelling)
-  } catch e {
-    return :reported(match e {
+  convert_or_fail(line, heading, conversions, kits) catch e {
+    :reported(match e {
       ReadingError(error) => :bad_reading(error)
       ValueError(error) => :bad_value(error)
       KitError(error) => :bad_for_kit(error)
       Unconverted(:unclear_basis) => :unclear_basis
       Unconverted(:no_factor) => :no_factor
+      NoHeading => :no_heading
     })
   }
+}
 
-  if heading is none { return :reported(:no_heading) }
-  if outcome is :converted(shown, none)
-      and kits is some(described)
-      and described.is_doubtful_zero(shown, conversions) {
-    return :reported(:bad_for_kit(:uncovered_zero))
+type NoHeading {}
+
+// A line with several problems is reported for just the first, so the order of these steps is a
+// rule, which NOTES.md gives: the reading's own problems, then a missing heading, and last a zero
+// that no kit covers. With no heading there's no dated kit, so the heading is what needs mending.
+fn convert_or_fail(line: Str, heading: Heading?, conversions: Table, kits: Kits?) -> Outcome {
+  (full, kit) = read_in_full(line, heading, conversions, kits)
+  shown = conversions.convert(full)
+  if heading is none { fail NoHeading {} }
+  if kit is none and kits is some(described) and described.is_doubtful_zero(shown, conversions) {
+    fail KitError.uncovered_zero
   }
 
-  outcome
+  :converted(shown, kit?.spelling)
 }
 
 // Returns the reading with all that its kit adds, and that kit.
