@@ -6,13 +6,27 @@ import ./outcomes { Problem }
 import ./rounding { Decimals, round }
 import ./value { Product, Value }
 
-const columns: List<Text> = [
-  "line", "date", "tank", "test", "kind", "value", "low", "high", "unit", "problem", "original",
-]
+// In the order of the output, and named as they are in its header.
+type Column =
+  | line
+  | date
+  | tank
+  | test
+  | kind
+  | value
+  | low
+  | high
+  | unit
+  | problem
+  | original
+  | kit
 
-fn header(has_kits: Bool) -> List<Text> {
-  if has_kits { columns + ["kit"] } else { columns }
+// The last, `kit`, is there only with --kits.
+fn columns(has_kits: Bool) -> [Column] {
+  if has_kits { Column.all } else { Column.all[..Int(Column.kit)] }
 }
+
+fn header(has_kits: Bool) -> List<Text> { columns(has_kits).map(column => Text(column.name)) }
 
 // Only an exact reading fills `value`, so a sum or a chart of that column can't take in a bound.
 spec fn shows_value(cells: [Text], value: Value<Product>) -> Bool {
@@ -53,64 +67,37 @@ spec fn shows(row: [Text], record: Record, has_kits: Bool, decimals: Decimals?) 
     and has_kit
 }
 
-data Row {
-  line: Int,
-  date: Text,
-  tank: Text,
-  test: Text = "",
-  kind: Text = "",
-  value: Text = "",
-  low: Text = "",
-  high: Text = "",
-  unit: Text = "",
-  problem: Text = "",
-  original: Text,
-  kit: Text = "",
-}
-
 fn cells_of(record: Record, has_kits: Bool, decimals: Decimals?) -> List<Text> {
   claim shows(result, record, has_kits, decimals)
 
-  row = row_of(record, decimals)
-  var cells: List<Text> = [
-    "{row.line}",
-    row.date,
-    row.tank,
-    row.test,
-    row.kind,
-    row.value,
-    row.low,
-    row.high,
-    row.unit,
-    row.problem,
-    row.original,
-  ]
-  if has_kits { cells.push(row.kit) }
-  cells
+  rounded = if record.outcome is :converted(shown, _) { round(shown.value, decimals) } else { none }
+  columns(has_kits).map(column => cell_of(column, record, rounded) else "")
 }
 
-fn row_of(record: Record, decimals: Decimals?) -> Row {
-  date = record.heading.map(heading => heading.date.text()) else ""
-  tank = record.heading?.tank else ""
-  row = Row { line: record.line, date, tank, original: record.original }
-  match record.outcome {
-    :reported(problem) => Row { ..row, problem: code(problem) }
-    :converted(converted, kit) => {
-      named = Row {
-        ..row,
-        test: converted.caption.label,
-        unit: converted.caption.unit,
-        kit: kit else "",
-      }
-
-      match round(converted.value, decimals) {
-        :exact(number) => Row { ..named, kind: "exact", value: number.text() }
-        :below(limit) => Row { ..named, kind: "below", high: limit.text() }
-        :above(limit) => Row { ..named, kind: "above", low: limit.text() }
-        :between(low, high) => Row { ..named, kind: "range", low: low.text(), high: high.text() }
-      }
-    }
+// Returns none where the record leaves the cell blank.
+fn cell_of(column: Column, record: Record, rounded: Value<Product>?) -> Text? {
+  outcome = record.outcome
+  match column {
+    :line => "{record.line}"
+    :date => (try record.heading).date.text()
+    :tank => (try record.heading).tank
+    :test => if outcome is :converted(shown, _) { shown.caption.label } else { none }
+    :kind => kind_name(try rounded)
+    :value => if rounded is :exact(number) { number.text() } else { none }
+    :low => if rounded is :above(low) | :between(low, _) { low.text() } else { none }
+    :high => if rounded is :below(high) | :between(_, high) { high.text() } else { none }
+    :unit => if outcome is :converted(shown, _) { shown.caption.unit } else { none }
+    :problem => if outcome is :reported(problem) { code(problem) } else { none }
+    :original => record.original
+    :kit => if outcome is :converted(_, kit) { kit } else { none }
   }
+}
+
+table kind_name(value: Value<Product>) -> Text {
+  :exact(_)      => "exact"
+  :below(_)      => "below"
+  :above(_)      => "above"
+  :between(_, _) => "range"
 }
 
 // A reader finds these cells, apart from any ' that keeps one from running as a formula.
