@@ -15,7 +15,7 @@ fn starts_with_reading(lines: [Str]) -> Bool {
 }
 
 // Returns a record for each reading, and for each heading that has a problem, in the diary's order.
-pub fn convert(text: Str, conversions: Table, kits: Kits? = none) -> List<Record> {
+pub fn convert(text: Str, conversions: Table, kits: Kits?) -> List<Record> {
   // This passes the claims of `convert_lines` on to the command.
   claim result == convert_lines(plain_text.normalize(text).lines(), conversions, kits)
 

@@ -2,9 +2,11 @@ import ./factor_file
 
 const sample_factors: Str = embed "../example/factors.csv"
 
+fn records_of(text: Str) -> List<Record> { convert(text, factor_file.parse(sample_factors), none) }
+
 // Gives each record's line, tank and outcome.
 fn summary(text: Str) -> List<Text> {
-  convert(text, factor_file.parse(sample_factors)).map(record => {
+  records_of(text).map(record => {
     tank = record.heading?.tank else "?"
     match record.outcome {
       :converted(converted, _) => "{record.line} {tank}: {converted.caption.label}"
@@ -80,7 +82,7 @@ fn date_of(digits: [Digit; 8]) -> Text {
 // Returns the tank of a reading that follows the line.
 fn tank_below(line: Str) -> Text? {
   text = "2027-01-03 Reef\n pH 8\n{line}\n pH 7"
-  record = convert(text, factor_file.parse(sample_factors)).last() else panic("it has readings")
+  record = records_of(text).last() else panic("it has readings")
   record.heading?.tank
 }
 

@@ -106,7 +106,7 @@ spec fn reads_back_as(found: [List<u8>], cells: [Text]) -> Bool {
     and every i in 0..cells.size { csv.reads_back_as(found[i], cells[i], true) }
 }
 
-pub fn to_csv(records: [Record], has_kits: Bool = false, decimals: Decimals? = none) -> Text {
+pub fn to_csv(records: [Record], has_kits: Bool, decimals: Decimals?) -> Text {
   // Whatever the cells hold, a CSV reader finds the header and then one row for each record.
   claim csv.is_table(result, ',', system.no_limit)
   claim {

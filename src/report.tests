@@ -2,8 +2,12 @@ import ./factor_file
 
 const sample_factors: Str = embed "../example/factors.csv"
 
+fn records_of(text: Str) -> List<Record> {
+  diary.convert(text, factor_file.parse(sample_factors), kits: none)
+}
+
 fn rows(text: Str) -> List<Text> {
-  to_csv(diary.convert(text, factor_file.parse(sample_factors))).lines().map(line => Text(line))
+  to_csv(records_of(text), has_kits: false, decimals: none).lines().map(line => Text(line))
 }
 
 fn row_for(reading: Str) -> Text { rows("2027-01-03 Reef\n  {reading}")[1] }
@@ -42,7 +46,7 @@ test "each problem is explained in its own words" {
     (" NO3 10-5 ppm", "a range has to go"),
   ]
   (line, start) = each(cases)
-  records = diary.convert(line, factor_file.parse(sample_factors))
+  records = records_of(line)
   expect records[0].outcome is :reported(problem) and explain(problem).starts_with(start)
 }
 
