@@ -23,16 +23,23 @@ table plausible_thousandths(from: Measure, to: Measure) -> (Int, Int) {
 // Of a gram or a mole, in a liter or a kilogram of water.
 type Prefix = micro | milli | whole
 
-// Units are in lower case here, so "mm" is mM.
-table prefix_of(unit: Str) -> Prefix? {
-  "ppb" or "μg/l" or "ug/l" => :micro
-  "μmol/l" or "umol/l" or "μmol/kg" or "umol/kg" or "μm" or "um" or "μeq/l" or "ueq/l" => :micro
-  "ppm" or "mg/l" or "mg/kg" or "mmol/l" or "mm" or "meq/l" => :milli
-  "g/l" or "mol/l"          => :whole
-  else                      => none
+type Counts = grams | moles
+
+// The units that FORMAT.md calls known. They're in lower case here, so "mm" is mM.
+table known_unit(unit: Str) -> (Prefix, Counts)? {
+  "ppb" or "μg/l" or "ug/l"          => (:micro, :grams)
+  "ppm" or "mg/l" or "mg/kg"         => (:milli, :grams)
+  "g/l"                              => (:whole, :grams)
+  "μmol/l" or "umol/l" or "μmol/kg" or "umol/kg" => (:micro, :moles)
+  "μm" or "um" or "μeq/l" or "ueq/l" => (:micro, :moles)
+  "mmol/l" or "mm" or "meq/l"        => (:milli, :moles)
+  "mol/l"                            => (:whole, :moles)
+  else                               => none
 }
 
-pub fn is_known(unit: Str) -> Bool { prefix_of(unit) is not none }
+pub fn is_known(unit: Str) -> Bool { known_unit(unit) is not none }
+
+fn prefix_of(unit: Str) -> Prefix? { (try known_unit(unit)).0 }
 
 table millionths_between(from: Prefix, to: Prefix) -> Int {
   :micro | :whole => 1
@@ -44,9 +51,11 @@ table millionths_between(from: Prefix, to: Prefix) -> Int {
   _      | _      => 1_000_000
 }
 
-// Any other unit is taken for a weight, since that's where the two kinds can be confused.
+// An unknown unit is taken for a weight unless it plainly counts moles, since weights are where the
+// two kinds can be confused.
 fn counts_moles(unit: Str) -> Bool {
-  unit.contains("mol") or unit is "mm" | "μm" | "um" | "nm" | "meq/l" | "μeq/l" | "ueq/l"
+  if known_unit(unit) is some((_, counts)) { return counts == :moles }
+  unit.contains("mol") or unit == "nm"
 }
 
 fn measure_of(quantity: Quantity) -> Measure? {
