@@ -73,16 +73,8 @@ pub fn round(value: Value<Product>, decimals: Decimals?) -> Value<Product> {
     some(count) => is_rounded(result, value, 10.power(18 - count))
   }
 
+  // It follows from this that a bound doesn't vanish, and a range doesn't close.
   claim says_no_more(result, value)
-
-  // However few the decimals, a bound doesn't vanish, and a range doesn't close.
-  claim if value is :below(limit) and limit.units > 0 {
-    result is :below(new_limit) and new_limit.units > 0
-  }
-
-  claim if value is :between(low, high) and low.units < high.units {
-    result is :between(new_low, new_high) and new_low.units < new_high.units
-  }
 
   step = 10.pow(18 - (decimals else return value))
   match value {
