@@ -1,4 +1,4 @@
-// Evens out the ways that editors save text, for both the diary and the table.
+// Evens out the ways that editors save text, for the diary, the table and the kits.
 
 // Unicode's line endings, besides LF and CR. Note apps and word processors write some of them.
 const rare_line_endings: List<Text> = ["\u{b}", "\u{c}", "\u{85}", "\u{2028}", "\u{2029}"]

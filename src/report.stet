@@ -118,7 +118,8 @@ pub fn to_csv(records: [Record], has_kits: Bool, decimals: Decimals?) -> Text {
       }
   }
 
-  // A cell is marked with a ' only if a spreadsheet would run it as a formula.
+  // The writer puts a ' before whatever a spreadsheet could run as a formula. It also puts one
+  // before a cell that begins with ', so that a reader can tell the two apart.
   var writer = csv.Writer.for_people(',', line_ending: :lf)
   names = header(has_kits)
   spec var rows: List<List<Text>> = [names]

@@ -1,5 +1,5 @@
-// What a test showed: one number, a bound or a range. The arithmetic is exact, so there's no
-// rounding that could take a bound to zero or close a range.
+// What a test showed: one number, a bound or a range. Converting it is exact, so that can't take a
+// bound to zero or close a range. Any rounding for --decimals comes afterward, in rounding.stet.
 
 pub type NinePlaces = Decimal(9)
 pub type Amount = NinePlaces where it >= 0
@@ -121,7 +121,8 @@ fn parse_digits_or_nothing(digits: Str) -> Int? {
   if digits.is_empty() { 0 } else { digits.parse_digits(10) }
 }
 
-// Reads a number in the diary or the table. NinePlaces.read would also take a sign or an exponent.
+// Reads a number in the diary, the table or the kits. NinePlaces.read would also take a sign or an
+// exponent.
 pub fn parse_amount(text: Str) -> Amount? {
   claim (result is none) == (billionths(text) is none)
   claim if result is some(amount) { billionths(text) == amount.units }
