@@ -183,6 +183,10 @@ pub proof fn nitrogen_never_passes_for_ion(factors: Table, ion: Reading, nitroge
 
   ion_row = factors.rows.first_where(row => row.source == ion.quantity) else return
   nitrogen_row = factors.rows.first_where(row => row.source == nitrogen.quantity) else return
+
+  // The table of known units names these one by one, where `is_same_weight` looks for "mol".
+  prove "μmol/l".contains("mol") and "umol/l".contains("mol") and "mmol/l".contains("mol")
+  prove "μmol/kg".contains("mol") and "umol/kg".contains("mol") and "mol/l".contains("mol")
   prove nitrogen_row.factor.units >= 3 * ion_row.factor.units
   prove is_scaled(factors.convert(ion).value, ion.value, ion_row.factor)
   prove is_scaled(factors.convert(nitrogen).value, ion.value, nitrogen_row.factor)
