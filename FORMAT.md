@@ -196,7 +196,14 @@ There's a row for each reading, and for each heading with a problem, in the diar
 
 A row with a problem has no test, kind, numbers, unit or kit. Without `--decimals`, numbers are exact
 products, so they may show more digits than the kit can tell. They never have zeros at the end of their
-decimals, or a bare point. A cell that a spreadsheet would run as a formula gets a `'` in front.
+decimals, or a bare point.
+
+A cell that a spreadsheet would run as a formula gets a `'` in front. One is also added:
+- to a cell that begins with `'`, where that could pass for such a mark. So the tank `'57 Chevy` comes
+  out as `''57 Chevy`, though `'Reef` stays as it is.
+- before a `-` that follows a tab, unless just a number follows it. So if tabs separate the words of
+  `NO3 10 - 20 ppm`, its `original` has `'-` in the middle, and its numbers aren't affected. The same
+  can happen to a `+`, `=` or `@`, and after a comma or a semicolon.
 
 ## Rounding
 With `--decimals N`, from 0 to 9, the numbers in `value`, `low` and `high` are rounded to N decimals.

@@ -118,8 +118,8 @@ pub fn to_csv(records: [Record], has_kits: Bool, decimals: Decimals?) -> Text {
       }
   }
 
-  // The writer puts a ' before whatever a spreadsheet could run as a formula. It also puts one
-  // before a cell that begins with ', so that a reader can tell the two apart.
+  // The writer puts a ' before whatever a spreadsheet could run as a formula, even inside a cell.
+  // It also adds one where a cell's own ' could pass for such a mark, as in '57 Chevy.
   var writer = csv.Writer.for_people(',', line_ending: :lf)
   names = header(has_kits)
   spec var rows: List<List<Text>> = [names]

@@ -55,3 +55,16 @@ test "a tank's name can't break a row, or run as a formula" {
     == `2,2027-01-03,"Ann's ""big"" one, left",pH,exact,7,,,,,pH 7`
   expect csv.rows(rows("2027-01-03 =1+1\n pH 7")[1], ',')[0][2] == "'=1+1"
 }
+
+fn cells_read_back(text: Str) -> List<Text> { csv.rows(rows(text)[1], ',')[0] }
+
+test "a cell's own ' gets another, where it could pass for a mark" {
+  expect cells_read_back("2027-01-03 '57 Chevy\n pH 7")[2] == "''57 Chevy"
+  expect cells_read_back("2027-01-03 'Reef\n pH 7")[2] == "'Reef"
+}
+
+test "a - after a tab gets a ', unless just a number follows it" {
+  expect cells_read_back("2027-01-03 Reef\n NO3\t10\t-\t20\tppm")[4..]
+    == ["range", "", "10", "20", "mg/L", "", "NO3\t10\t'-\t20\tppm"]
+  expect cells_read_back("2027-01-03 Reef\n pH\t7\t-8")[10] == "pH\t7\t-8"
+}
