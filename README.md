@@ -1,16 +1,52 @@
 # tankcsv
 
-Converts an aquarium water test diary to CSV with consistent units. It tells nitrate (`NO3`) from
-nitrate-as-nitrogen (`NO3-N`), keeps `<0.25` as an upper bound, and keeps both ends of `10-20`.
+If you jot down your aquarium's water tests in a text file, tankcsv turns that diary into CSV for a
+spreadsheet, with each test in one unit. Some kits report nitrate as the whole ion (`NO3`), and others
+count only its nitrogen (`NO3-N`), so the same water gives numbers that differ more than fourfold.
+tankcsv converts each reading by its label, and reports one that doesn't say which kind it is. A reading
+such as `<0.25` stays an upper bound, and `10-20` keeps both of its ends.
+
+## Converting a diary
+This is [example/diary.txt](example/diary.txt). Each entry is a date and a tank, with indented readings
+under it.
+
+    # Two tanks, and more kits than is wise.
+
+    2027-01-03 Living room
+      NO3 10-20 ppm  # between two colors
+      ammonia <0.25 ppm
+      pH 7.2
+
+    2027-01-04 Reef
+      nitrate 2.5 mg/L as N
+      NO3-N <0.5 ppm
+      KH 140 ppm
+      nitrate 5 ppm  # the shop's kit
+
+You supply the conversion factors, in a small table. Build the program, and run it on the diary with
+the table in [example/factors.csv](example/factors.csv):
 
     stet build
-    tmp/main --factors example/factors.csv example/diary.txt > tmp/diary.csv
+    tmp/main --factors example/factors.csv example/diary.txt
 
-That writes the same as [example/diary.csv](example/diary.csv), and reports line 12, where a bare
-`nitrate` doesn't say which kind it is. With no diary named, it reads standard input.
+It prints this CSV on standard output, which you can save by adding `> diary.csv`:
 
-[FORMAT.md](FORMAT.md) defines the diary, the table of factors, the kits and the output. Copy
-[example/factors.csv](example/factors.csv), and edit it to suit your kits.
+    line,date,tank,test,kind,value,low,high,unit,problem,original
+    4,2027-01-03,Living room,NO3,range,,10,20,mg/L,,NO3 10-20 ppm  # between two colors
+    5,2027-01-03,Living room,ammonia,below,,,0.25,mg/L,,ammonia <0.25 ppm
+    6,2027-01-03,Living room,pH,exact,7.2,,,,,pH 7.2
+    9,2027-01-04,Reef,NO3,exact,11.0675,,,mg/L,,nitrate 2.5 mg/L as N
+    10,2027-01-04,Reef,NO3,below,,,2.2135,mg/L,,NO3-N <0.5 ppm
+    11,2027-01-04,Reef,KH,exact,7.84,,,dKH,,KH 140 ppm
+    12,2027-01-04,Reef,,,,,,,unclear_basis,nitrate 5 ppm  # the shop's kit
+
+The 2.5 mg/L of nitrogen on line 9 has become 11.0675 mg/L of the ion. Line 12 doesn't say which kind of
+nitrate it is, so it's left unconverted, and reported on standard error:
+
+    tankcsv: example/diary.txt:12: unclear nitrate basis (write NO3 for the whole ion, or NO3-N for nitrogen): nitrate 5 ppm  # the shop's kit
+
+For your own diary, copy the table and edit it to suit your kits. If you name no diary, the program
+reads standard input. [FORMAT.md](FORMAT.md) defines the diary, the table, the kits and the output.
 
 | Exit code | Means |
 |-|-|
