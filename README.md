@@ -85,18 +85,30 @@ last decimal is left unrounded, so `0.25` stays 0.25.
 - No rule can spot every intended heading. An indented `Jan 6 Pond` has no `YYYY-MM-DD` date, so it's
   reported as a reading, and the readings under it go to the tank above. They do so with no report
   under `# Jan 6 Pond`, `# Mon 2027-01-04 Pond` or any indented comment.
+- All of a heading after its date is the tank's name, with no report if readings follow. That includes
+  a reading (`Reef NO3 80 ppm`), a kit (`Reef [shop]`), a time or a comment. Write only the date and the
+  tank there. Give a reading or a comment its own indented line, put a time in a comment, and name a
+  kit on each reading, as in `nitrate 10 [shop]`.
+- `NO3<5 ppm`, `NO3 ≤ 5 ppm` and `NO3 160+ ppm` are reported, not read. Write `NO3 <5 ppm` for the first
+  two, and `NO3 >160 ppm` for the last.
+- A comment gives neither a basis nor a kit. So with a kit, `nitrate 10 # as N` and
+  `nitrate 10 # retest [Hach]` take the dated kit's basis, with no report. Write `nitrate as N 10`, which
+  is reported if that kit counts the whole ion, or name the kit first: `nitrate 10 [Hach] # retest`.
 - A reading has no kit in a tank that its test's kits don't list, or a misspelled one, before their
   `since`, or under another label. Its exact zero is then reported, if any kit with a `lowest` comes out
   under the same `to_label`. But any other number under that limit, such as `NO3-N 0.2 mg/L` where the
   limit is 0.5, comes out as exact with no report, and only its blank `kit` column tells. So does a zero
   under another `to_label`, as when your table keeps `nitrite` apart from `NO2`.
+- `M`, `µg-at/L`, `pM` and `neq/L` count moles, but are taken for weights. So a true pair of nitrate
+  factors in one of them is refused, and a wrong one can be accepted. Write `mol/L`, `µmol/L`, `pmol/L`
+  and `nmol/L` in their place.
 - Case doesn't matter in a unit, so the `N` of `Ng/L`, `Ngpg` or `Nmol/L` is taken for nano, and not for
   nitrogen. Write `N-g/L` or `g-N/L`.
 - Only round and square brackets, hyphens, en dashes, underscores and a charge sign go with a unit's
   basis. Any other sign stays, so `mg.N/L` is checked as the unknown unit `mg./L`. A row in it that
   changes the basis then needs a companion, and one that keeps the basis may be trusted with a wrong
   factor. Write `mg-N/L`.
-- If `--kits` or `--factors` is given twice, only the last file is read.
+- If `--kits` or `--factors` is given twice, only the last file is read. Put all of the rows in one file.
 - Temperatures aren't converted between scales, so keep them in one. A table with a row from
   Fahrenheit to Celsius, or the reverse, is refused. Only these spellings are caught, in any case: `F`,
   `°F`, `degF` and `Fahrenheit`, and `C`, `°C`, `degC` and `Celsius`. Any other gives wrong numbers.
