@@ -114,88 +114,46 @@ last decimal is left unrounded, so `0.25` stays 0.25.
   `°F`, `degF` and `Fahrenheit`, and `C`, `°C`, `degC` and `Celsius`. Any other gives wrong numbers.
 
 ## What's proved
-These hold for every diary, table and file of kits, on a run that doesn't crash or run out of memory.
+Stet's prover shows that these rules hold for every diary, table and file of kits, on a run that doesn't
+crash or run out of memory. They begin once the text has been split into lines, cells and words.
+`stet prove --list-claims` prints each claim in full.
 
-**Reading a line,** once it has been split into words:
-- A number is read exactly, and only if FORMAT.md allows it. So is a factor in the table.
-- A value that's accepted has the shape that it was written in: a bound, a range or one number.
-- No word before a comment is skipped. Each is taken as part of the label, the value, the unit, the
-  basis or the kit's name.
-- A label means the ion or nitrogen just when FORMAT.md says so. Any other with `nitrat` or `NO3` in
-  it is unclear, and so is one whose unit is found to name the other basis.
-- No label can overrule an `as N` or an `as NO3` that follows the unit. But that the basis takes
-  effect, as in `nitrate 5 ppm as N` or `KH 80 ppm as CaCO3`, is only tested.
-
-**Kits,** once their rows have been read. All nitrate is one test here, but any other label is a test
-of its own, so a kit for `NO2` is never used for `NO2-N`.
-- A reading that names a kit gets that kit's row for its test, and is reported if there's none.
-- Any other gets the kit that was last brought into use for its test and tank, as of its date, if there
-  is one. That's never a kit from a later date or another tank, and the order of the rows never decides.
-- A reading with a kit is converted only on that kit's basis, and by the same factor as the kit's own
-  unit. Only a bare nitrate takes its basis from the kit, and only a reading with no unit takes its unit.
-- `ND`, and a single number under the kit's limit, become that limit as an upper bound. No such number
-  comes out as exact, and any other value stays as it's written.
-- Under a valid heading, a reading is always converted if its basis and unit agree with its kit's,
-  unless it's an `ND` and the kit has no limit.
-- If any kit with a limit comes out under a `to_label`, a zero under it is exact only by a kit that has
-  none. One with no kit is reported.
-- Apart from such a zero, a line that can be read without `--kits`, and neither names a kit nor has one,
-  converts in the same way with it. Without `--kits`, no kit has a part in any reading, and there's no
-  `kit` column.
-
-**Converting,** once any kit has filled in the reading, and before any rounding:
-- A reading is converted only by the row for its own label and unit, by exact multiplication. One
-  that has such a row and a valid heading is always converted, and unclear nitrate never is.
-- A below-detection reading stays an upper bound above zero, and a range keeps two different ends.
-- Readings with one label, and all nitrate readings, come out under one label and in one unit.
-- In any one unit of weight, a number given as nitrogen comes out at least three times as large as
-  the same number given as the ion.
-- Between the units that FORMAT.md calls known, every nitrate factor is within 15% of the true one.
-- A factor that changes nitrate's basis is always in FORMAT.md's range for it, either by itself or
-  compared with a row that keeps the basis.
-
-The last three hold because every table is checked as it's read, and refused if it breaks them.
-
-**Rounding,** once the option has been read:
-- Each converted number is rounded just as FORMAT.md says, and without `--decimals` none is.
-- No number above zero becomes zero, no `high` is lowered, and no `low` is raised.
-- However few the decimals, an upper bound stays above zero, and a range keeps two different ends.
-- `--decimals` changes no cell outside `value`, `low` and `high`. In `problem`, what's proved is that
-  the same rows have one, and the same rows are `unclear_basis`.
-
-**Writing:**
-- Each line that's taken for a reading gets one row, in order. The row has that line's conversion and
-  any kit's name, or else its problem and no numbers or kit. A heading that can't be read gets a row
-  too, and only blank lines and comments are ignored.
-- A reading has the date and tank of the nearest heading above it, or none if that heading can't be
-  read or is commented out.
-- Any line with a `YYYY-MM-DD` date before its first `#` ends the entry above it. So does an unindented
-  comment that begins with such a date.
-- Standard output reads back as CSV, with the header and just those rows, whatever their cells hold.
-  Numbers are printed exactly, after any rounding, and a bound or a range never fills `value`.
-- Once the CSV is written, the exit code is 1 if any row has a problem, and 0 if not. Each of those
-  rows is passed on for a message, though printing the message is only tested.
-- If a file, the table or the kits can't be used, no CSV is printed.
+- **The two kinds of nitrate.** A label means the ion or nitrogen just when FORMAT.md says so, and
+  nitrate whose basis is unclear is never converted. Any other reading is converted only by the row for
+  its own label and unit, once its kit has filled those in, and by exact multiplication.
+- **The table.** Readings with one label, and all nitrate readings, come out in one unit. Between known
+  units, a nitrate factor is within 15% of the true one. In any one unit of weight, nitrogen comes out
+  at least three times as large as the same number of the ion. These hold because every table is checked
+  as it's read, and refused if it breaks them.
+- **Bounds and ranges.** A reading below the detection limit stays an upper bound above zero, and a range
+  keeps two different ends. Neither ever fills the `value` column.
+- **Kits.** A reading gets the kit that it names, or else the latest for its test, tank and date, and is
+  converted only on that kit's basis. No single number under that kit's limit comes out as exact. If the
+  kits give a test a limit, a zero for it is exact only by a kit that has none.
+- **Rounding.** Numbers are rounded just as FORMAT.md says. None above zero becomes zero, no `high` is
+  lowered, and no `low` is raised.
+- **The output.** Each line that's taken for a reading gets one row, in order, with its conversion or a
+  problem. It has the date and tank of the nearest heading above it, or none if that one can't be read
+  or is commented out. The output reads back as CSV, and once it's written, the exit code is 1 just if a
+  row has a problem.
 
 ## What's only tested
-- Reading the options and the files, splitting them into lines, cells and words, and evening out the
-  case and spacing of a label, a unit, a kit's name or a tank's.
-- Finding a basis in a unit such as `mg-N/L`, and taking it out. The rules on nitrate factors are
-  proved of the unit that's left.
-- Telling a heading from a reading by its indent, reading its date and tank, and reporting one that
-  has no readings. Also, that other comments and unreadable lines don't end an entry.
-- That every well-formed reading is parsed, and that a sound table is accepted with all of its rows.
-- That a sound file of kits is accepted with all of its rows, and that each unsound one is refused.
-- That no row of either file is lost: a cell that runs over more than one line is refused.
-- Refusing a bad `--decimals`, and that a good one leaves standard error as it was.
-- Refusing a row between Fahrenheit and Celsius.
-- That the ranges for unknown units are the right ones, beyond the threefold rule above.
-- The words of each message, including its line number, and exit codes 2 and 3. So are the columns'
-  names, the problem codes other than `unclear_basis`, and the `'` before a formula.
+- Reading the options and the files is only tested. So is splitting the text, and evening out the case
+  and spacing of labels, units and names.
+- So is finding a basis in a unit such as `mg-N/L`, and taking it out. The rules on nitrate factors are
+  proved of the unit that's left. That the ranges for unknown units are right, beyond the threefold rule,
+  is only tested, and so is the effect of a basis after the unit, as in `KH 80 ppm as CaCO3`.
+- Tests alone show that a heading is told from a reading by its indent, that its date and tank are read
+  rightly, that one with no readings is reported, and that other comments don't end an entry.
+- Tests alone show that every well-formed reading is parsed, and that a sound table or file of kits is
+  accepted with all of its rows. The same goes for refusing unsound kits, a cell that runs over more than
+  one line, a row between Fahrenheit and Celsius, and a bad `--decimals`.
+- The messages and their line numbers, exit codes 2 and 3, the columns' names, the problem codes other
+  than `unclear_basis`, and where a `'` is added are all only tested.
 
-The whole command is compared with models on generated tables, kits and diaries, with and without
-`--decimals`. The built program is run on a diary of 300,000 lines: without kits, with a thousand of
-them, and rounded.
+The tests also compare the whole command with models, on generated tables, kits and diaries, and run the
+built program on a diary of 300,000 lines. To run every check, use `stet prove` and
+`stet test --scripts`.
 
 Nothing can check that your labels are true to your kits, or that your other factors are right. That
 includes a nitrate factor that keeps its basis, in an unknown unit or in none. If such a row is wrong,
