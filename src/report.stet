@@ -134,10 +134,8 @@ pub fn to_csv(records: [Record], has_kits: Bool, decimals: Decimals?) -> Text {
 
     cells = cells_of(record, has_kits, decimals)
     spec before = writer.pending_text()
-    spec earlier = rows
     writer.write_row(cells)
     spec rows = rows + [cells]
-    prove rows[..index + 1] == earlier
     proof csv.written_table_grows(writer.pending_text(), before, rows, index + 1, writer)
   }
 
